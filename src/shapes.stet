@@ -1,0 +1,103 @@
+// What one typed line looks like, before its neighbors are considered.
+import unicode
+
+// What a line is in the screenplay, and the mark that forces it.
+pub table Kind | mark: Str {
+  heading      | "."
+  action       | "!"
+  speaker      | "@"
+  dialogue     | "~"
+  direction    | "^"
+  transition   | ">"
+}
+
+pub type Shape =
+  | blank
+  | forced(Kind)
+  | like_heading
+  | like_transition
+  | capitals
+  | parenthesized
+  | plain
+
+// `text` is the line without its mark, or the spaces around it.
+pub data TypedLine { shape: Shape, text: Str }
+
+const heading_openers: List<Text> = ["INT", "EXT", "INT/EXT", "EXT/INT", "I/E"]
+const opener_ends = ascii_set(". ")
+const fades: List<Text> = ["FADE IN", "FADE OUT", "FADE TO BLACK", "CUT TO BLACK"]
+
+pub fn read_line(line: Str) -> TypedLine {
+  text = unicode.trim(line)
+  if forced_kind(text) is some(kind) {
+    return TypedLine { shape: :forced(kind), text: unicode.trim(text.trim_prefix(kind.mark)) }
+  }
+
+  TypedLine { shape: unmarked_shape(text), text }
+}
+
+fn forced_kind(text: Str) -> Kind? {
+  for kind in Kind.all {
+    if text.strip_prefix(kind.mark) is some(rest) and not is_punctuation(kind.mark, rest) {
+      return kind
+    }
+  }
+
+  none
+}
+
+// Tells a mark from the start of "!", "!!!", "...and", ". . . and" or ".45 caliber".
+fn is_punctuation(mark: Str, rest: Str) -> Bool {
+  if rest.is_empty() or rest.starts_with(mark) { return true }
+  mark == "." and (rest[0].is_digit() or rest.starts_with(" ."))
+}
+
+fn unmarked_shape(text: Str) -> Shape {
+  if text.is_empty() { return :blank }
+  if opens_like_heading(text) { return :like_heading }
+  if last_parentheses_start(text) == 0 { return :parenthesized }
+  if not is_in_capitals(bare_name(text)) { return :plain }
+  if is_transition(text) { :like_transition } else { :capitals }
+}
+
+fn opens_like_heading(text: Str) -> Bool {
+  end = text.find_in(opener_ends) else return false
+  heading_openers.has(text[..end])
+}
+
+fn is_transition(text: Str) -> Bool {
+  text.ends_with(" TO:") or fades.has(text.trim_suffix(":").trim_suffix("."))
+}
+
+fn is_in_capitals(text: Str) -> Bool {
+  var has_capital = false
+  for char in text.chars {
+    if unicode.is_lower(char) { return false }
+    if unicode.is_upper(char) { has_capital = true }
+  }
+
+  has_capital
+}
+
+// If the text ends with a closing parenthesis, returns the position of the one that opened it.
+fn last_parentheses_start(text: Str) -> Int? {
+  if not text.ends_with(")") { return none }
+  var depth = 0
+  for at, byte in reverse text.bytes {
+    if byte == ')' { depth += 1 }
+    if byte == '(' { depth -= 1 }
+    if depth == 0 { return at }
+  }
+
+  none
+}
+
+// Returns a speaker's name without extensions such as "(V.O.)" and "(cont'd)".
+pub fn bare_name(speaker: Str) -> Str {
+  var name = speaker
+  while last_parentheses_start(name) is some(start) and start > 0 {
+    name = unicode.trim(name[..start])
+  }
+
+  name
+}

@@ -1,0 +1,48 @@
+fn shape(line: Str) -> Shape { read_line(line).shape }
+
+test "a heading opens with INT or EXT" {
+  expect shape(each("INT. BARN - DAY", "EXT ROAD", "INT./EXT. CAR", "I/E Joe's van"))
+    == :like_heading
+  expect shape(each("INTERN", "EXTRA 2")) == :capitals
+  expect shape("Ext. 204 rings.") == :plain
+}
+
+test "capitals may be in any alphabet, and be followed by extensions" {
+  expect shape(each("ANN", "  ÉLODIE ", "ИВАН", "R2-D2", "ANN (V.O.) (cont'd)")) == :capitals
+  expect shape(each("McCOY", "1984", "...", "BOB (40) sits.", "BOB (40) meets ANN (30)")) == :plain
+}
+
+test "one pair of parentheses has to hold the whole line" {
+  expect shape(each("(softly)", "(LOUD)", "(to Bob (the elder))")) == :parenthesized
+  expect shape(each("(beat) No. (beat)", "(softly", "well)")) == :plain
+}
+
+test "cuts and fades look like transitions" {
+  expect shape(each("CUT TO:", "FADE IN:", "FADE OUT.")) == :like_transition
+  expect shape("She points TO:") == :plain
+}
+
+test "a line of spaces is blank" { expect shape(each("", "  ", "\u{a0}")) == :blank }
+
+test "a mark forces the kind, and is removed" {
+  (mark, kind) = each(
+    (".", Kind.heading),
+    ("!", Kind.action),
+    ("@", Kind.speaker),
+    ("~", Kind.dialogue),
+    ("^", Kind.direction),
+    (">", Kind.transition),
+  )
+  text = each("INT. BARN", "ANN", "McCoy", "(softly)")
+  expect read_line(mark + each("", " ") + text) == TypedLine { shape: :forced(kind), text }
+}
+
+test "punctuation isn't taken for a mark" {
+  text = each("...and then", ". . . and then", ".45 caliber", "!!!", "!", "@")
+  expect read_line(text) == TypedLine { shape: :plain, text }
+}
+
+expect read_line(". 1984") == TypedLine { shape: :forced(:heading), text: "1984" }
+expect read_line("~@ann is me") == TypedLine { shape: :forced(:dialogue), text: "@ann is me" }
+expect bare_name("ANN (V.O.) (CONT'D)") == "ANN"
+expect bare_name("(VOICE)") == "(VOICE)"
