@@ -1,0 +1,138 @@
+// Works out what each line of a screenplay is, from its shape and its neighbors.
+import ./shapes { Kind, Shape }
+
+// A line that isn't blank.
+pub data Line {
+  kind: Kind,
+  text: Str,
+  is_spaced: Bool,  // whether it's printed with a blank line above it
+  speaker: Str?,    // for dialogue or a direction, the name at the top of its speech
+}
+
+// Whether a line belongs below a speaker's name. Here and below, a blank line's kind is none.
+fn is_speech(kind: Kind?) -> Bool { kind == :dialogue or kind == :direction }
+
+pub fn parse(text: Str) -> List<Line> {
+  typed = text.lines().map(line => shapes.read_line(line))
+  kinds = classify(typed.map(line => line.shape))
+  var lines = List<Line>()
+  for at, line in typed {
+    kind = kinds[at] else continue
+    above = if at > 0 { kinds[at - 1] } else { none }
+    speaker = if is_speech(kind) { current_speaker(lines.last()) } else { none }
+    lines.push(Line { kind, text: line.text, is_spaced: not is_joined(above, kind), speaker })
+  }
+
+  lines
+}
+
+fn current_speaker(last: Line?) -> Str? {
+  line = try last
+  if line.kind == :speaker { line.text } else { line.speaker }
+}
+
+fn is_joined(above: Kind?, kind: Kind) -> Bool {
+  match kind {
+    :dialogue | :direction => above == :speaker or is_speech(above)
+    :action => above == :action
+    :heading | :speaker | :transition => false
+  }
+}
+
+// Whether line `at` is dialogue, or the first of some directions that have dialogue right below.
+spec fn leads_to_dialogue(kinds: [Kind?], at: Int) -> Bool {
+  if not 0 <= at < kinds.size { return false }
+  kinds[at] == :dialogue or (kinds[at] == :direction and leads_to_dialogue(kinds, at + 1))
+}
+
+fn classify(lines: [Shape]) -> List<Kind?> {
+  claim result.size == lines.size
+
+  // Only blank lines are left out.
+  claim every i in 0..lines.size { (result[i] is none) == (lines[i] == :blank) }
+
+  // A mark always wins.
+  claim every i in 0..lines.size {
+    if lines[i] is :forced(kind) { result[i] == kind }
+  }
+
+  // An unforced speaker is in capitals, and dialogue follows with no blank line between.
+  claim every i in 0..lines.size {
+    if result[i] == :speaker and lines[i] != :forced(:speaker) {
+      lines[i] == :capitals and leads_to_dialogue(result, i + 1)
+    }
+  }
+
+  var kinds = List<Kind?>()
+  for at in 0..lines.size {
+    invariant kinds.size == at and is_classified(lines, kinds)
+
+    kinds.push(kind_at(lines, at, above: if at > 0 { kinds[at - 1] } else { none }))
+  }
+
+  prove every i in 0..lines.size {
+    if kinds[i] == :speaker and speech_is_ahead(lines, i + 1) { leads_to_dialogue(kinds, i + 1) }
+  } by {
+    looking_ahead_is_right(lines, kinds, i)
+  }
+
+  kinds
+}
+
+fn kind_at(lines: [Shape], at: Size, above: Kind?) -> Kind? {
+  require at < lines.size
+
+  is_in_speech = above == :speaker or is_speech(above)
+  match lines[at] {
+    :blank => none
+    :forced(kind) => kind
+    :parenthesized if is_in_speech => :direction
+    _ if is_in_speech => :dialogue
+    :like_heading => :heading
+    :like_transition => :transition
+    :capitals if above != :action and would_be_speech(lines, at + 1) => :speaker
+    :capitals | :parenthesized | :plain => :action
+  }
+}
+
+// Whether the lines from `start` would hold dialogue, if there were a speaker above them.
+fn would_be_speech(lines: [Shape], start: Size) -> Bool {
+  claim result == speech_is_ahead(lines, start)
+
+  for at in start..lines.size {
+    invariant speech_is_ahead(lines, at) == speech_is_ahead(lines, start)
+
+    if not would_be_direction(lines[at]) { return would_be_dialogue(lines[at]) }
+  }
+
+  false
+}
+
+fn would_be_direction(line: Shape) -> Bool { line is :parenthesized | :forced(:direction) }
+
+fn would_be_dialogue(line: Shape) -> Bool {
+  line is :forced(:dialogue) | :like_heading | :like_transition | :capitals | :plain
+}
+
+spec fn speech_is_ahead(lines: [Shape], at: Int) -> Bool {
+  if not 0 <= at < lines.size { return false }
+  would_be_dialogue(lines[at]) or (would_be_direction(lines[at]) and speech_is_ahead(lines, at + 1))
+}
+
+spec fn is_classified(lines: [Shape], kinds: [Kind?]) -> Bool {
+  kinds.size <= lines.size <= 1 << 48 and every i in 0..kinds.size {
+    kinds[i] == kind_at(lines, i, if i > 0 { kinds[i - 1] } else { none })
+  }
+}
+
+// What was seen ahead of a name does become directions and dialogue, once it's reached.
+proof fn looking_ahead_is_right(lines: [Shape], kinds: [Kind?], at: Int) {
+  require 0 <= at < lines.size, kinds.size == lines.size, is_classified(lines, kinds)
+  claim if (kinds[at] == :speaker or is_speech(kinds[at])) and speech_is_ahead(lines, at + 1) {
+    leads_to_dialogue(kinds, at + 1)
+  }
+
+  decreases lines.size - at
+
+  if at + 1 < lines.size { looking_ahead_is_right(lines, kinds, at + 1) }
+}

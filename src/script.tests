@@ -1,0 +1,44 @@
+fn kinds_of(text: Str) -> Text { parse(text).map(line => line.kind.name).join(" ") }
+
+test "capitals are a speaker when dialogue follows directly" {
+  expect kinds_of("ANN\nHello.") == "speaker dialogue"
+  expect kinds_of("ANN\n(softly)\n(to Bob)\nHello.") == "speaker direction direction dialogue"
+  expect kinds_of("INT. BARN\nANN\nHello.") == "heading speaker dialogue"
+}
+
+test "capitals are action when it doesn't" {
+  expect kinds_of("BANG") == "action"
+  expect kinds_of("BANG\n\nHello.") == "action action"
+  expect kinds_of("BANG\n(far off)\n\nHello.") == "action action action"
+  expect kinds_of("BANG\n!The door opens.") == "action action"
+  expect kinds_of("The sign says\nKEEP OUT\nin red.") == "action action action"
+}
+
+test "a speech lasts until a blank line or a mark" {
+  expect kinds_of("ANN\nNO!\nINT. means inside.\nCUT TO:") == "speaker dialogue dialogue dialogue"
+  expect kinds_of("ANN\nNo.\n\nShe goes.") == "speaker dialogue action"
+  expect kinds_of("ANN\nNo.\n@Bob\nYes.") == "speaker dialogue speaker dialogue"
+}
+
+test "headings and transitions are never taken for speakers" {
+  expect kinds_of("FADE IN:\nEXT. ROAD\nRain.") == "transition heading action"
+}
+
+test "a mark overrides the context" {
+  expect kinds_of("@ANN\n\nRain.") == "speaker action"
+  expect kinds_of("!BANG\nThe door opens.") == "action action"
+  expect kinds_of(".LATER\nRain.") == "heading action"
+  expect kinds_of("ANN\n^softly\n~(Hello.)") == "speaker direction dialogue"
+}
+
+test "forced dialogue carries a speech over a blank line, but not over action" {
+  expect parse("ANN\nOne.\n\n~Two.")[2]
+    == Line { kind: :dialogue, text: "Two.", is_spaced: true, speaker: "ANN" }
+  expect parse("ANN\nOne.\n\nRain.\n\n~Two.")[3].speaker is none
+}
+
+test "blank lines go between paragraphs, and not inside them" {
+  lines = parse("INT. BARN\nRain.\nWind.\n\n\n\nHail.\n\nANN\n(softly)\nHello.")
+  expect lines.filter(line => line.is_spaced).map(line => line.text)
+    == ["INT. BARN", "Rain.", "Hail.", "ANN"]
+}
