@@ -1,0 +1,41 @@
+expect wrap("one two three", 7) == ["one two", "three"]
+expect wrap("one two three", 6) == ["one", "two", "three"]
+expect wrap("one.  Two     three", 10) == ["one.  Two", "three"]
+expect wrap("", 5).is_empty()
+
+test "a word is cut only if it's wider than the column" {
+  expect wrap("oh nooooooo way", 6) == ["oh", "nooooo", "oo way"]
+}
+
+test "width is counted in columns, and accents stay on their letters" {
+  expect wrap("你好世界啊", 5) == ["你好", "世界", "啊"]
+  expect wrap("e\u{301}e\u{301}e\u{301}", 2) == ["e\u{301}e\u{301}", "e\u{301}"]
+}
+
+test "a single grapheme that's too wide is cut" {
+  expect wrap("\u{1100}".repeat(3), 4) == ["\u{1100}\u{1100}", "\u{1100}"]
+}
+
+type Width = Int where 8 <= it <= 40
+type WordSize = Int where 1 <= it <= 8
+
+test "every row fits, and none is empty" (text: Text, width: Width) {
+  for row in wrap(text, width) {
+    expect not row.is_empty() and unicode.display_width(row) <= width
+  }
+}
+
+test "words stay whole, and each row takes all that it can" (sizes: List<WordSize>, width: Width) {
+  words = sizes.map(size => "abcdefgh"[..size])
+  var expected = List<Text>()
+  for word in words {
+    if expected.last() is some(row) and row.size + 1 + word.size <= width {
+      expected[expected.size - 1] += " {word}"
+    } else {
+      expected.push(word)
+    }
+  }
+
+  text = words.join(" ")
+  expect wrap(text, width).join("\n") == expected.join("\n")
+}
