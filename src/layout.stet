@@ -1,0 +1,80 @@
+// Sets each line of the screenplay in its column, as rows that are ready to go on pages.
+import unicode
+import ./script { Line }
+import ./shapes { Kind }
+import ./wrapping { ink }
+
+// Six inches of 12-point Courier.
+pub const page_width = 60
+
+// One printed row of a Line.
+pub data Row {
+  kind: Kind,
+  text: Str,
+  indent: Int,
+  is_spaced: Bool,  // whether there's a blank line above it, unless it's first on its page
+  speaker: Str?,    // for dialogue or a direction, the name at the top of its speech
+}
+
+pub data Column { indent: Int, width: Int }
+
+pub table column(kind: Kind) -> Column {
+  :heading or :action or :transition => Column { indent: 0, width: page_width }
+  :speaker                           => Column { indent: 22, width: 38 }
+  :direction                         => Column { indent: 16, width: 25 }
+  :dialogue                          => Column { indent: 10, width: 35 }
+}
+
+pub spec fn spoken_in_lines(lines: [Line]) -> [u8] {
+  lines.flat_map(line => if line.kind == :dialogue { ink(line.text) } else { [] })
+}
+
+pub spec fn spoken_in_rows(rows: [Row]) -> [u8] {
+  rows.flat_map(row => if row.kind == :dialogue { ink(row.text) } else { [] })
+}
+
+pub fn lay_out(lines: [Line]) -> List<Row> {
+  // Everything that's spoken is in the rows once, in order.
+  claim spoken_in_rows(result) == spoken_in_lines(lines)
+
+  var rows = List<Row>()
+  for at, line in lines {
+    invariant spoken_in_rows(rows) == spoken_in_lines(lines[..at])
+
+    rows.append(rows_of(line))
+  }
+
+  rows
+}
+
+fn rows_of(line: Line) -> List<Row> {
+  claim spoken_in_rows(result) == if line.kind == :dialogue { ink(line.text) } else { [] }
+  claim every row in result { row.kind == line.kind and row.speaker == line.speaker }
+
+  var rows = List<Row>()
+  texts = wrapping.wrap(line.text, column(line.kind).width)
+  for at, text in texts {
+    invariant spoken_in_rows(rows)
+      == if line.kind == :dialogue { texts[..at].flat_map(row => ink(row)) } else { [] }
+
+    rows.push(Row {
+      kind: line.kind,
+      text,
+      indent: indent_of(line.kind, text, is_first: at == 0),
+      is_spaced: line.is_spaced and at == 0,
+      speaker: line.speaker,
+    })
+  }
+
+  rows
+}
+
+fn indent_of(kind: Kind, text: Str, is_first: Bool) -> Int {
+  match kind {
+    // By custom, FADE IN is the one transition that stays on the left.
+    :transition if not text.starts_with("FADE IN") => page_width - unicode.display_width(text)
+    // A direction's later rows line up inside its opening parenthesis.
+    :direction if not is_first => column(kind).indent + 1
+    else => column(kind).indent
+  }
+}

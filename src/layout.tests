@@ -1,0 +1,43 @@
+fn shown(text: Str) -> List<Text> {
+  lay_out(script.parse(text)).map(row => " ".repeat(row.indent) + row.text)
+}
+
+test "each kind has its own column" {
+  expect shown("""
+    FADE IN:
+
+    INT. BARN - DAY
+
+    Rain drums on the roof, and runs in under the door to where Ann is sitting.
+
+    ANN
+    (without looking up from her book)
+    You said that you'd fix that before the autumn.
+
+    CUT TO:
+    """)
+    == [
+      "FADE IN:",
+      "INT. BARN - DAY",
+      "Rain drums on the roof, and runs in under the door to where",
+      "Ann is sitting.",
+      "                      ANN",
+      "                (without looking up from",
+      "                 her book)",
+      "          You said that you'd fix that before",
+      "          the autumn.",
+      "                                                     CUT TO:",
+    ]
+}
+
+test "only the first row of a line has a blank line above it" {
+  text = "word ".repeat(30)
+  expect lay_out(script.parse(text)).map(row => row.is_spaced) == [true, false, false]
+}
+
+test "no row runs off the side" (kind: Kind, word: Text, count: u8) {
+  text = word.repeat(count)
+  for row in rows_of(Line { kind, text, is_spaced: true, speaker: none }) {
+    expect 0 <= row.indent <= page_width - unicode.display_width(row.text)
+  }
+}
