@@ -1,0 +1,171 @@
+// Divides rows into pages, and continues the speeches that run over.
+import unicode
+import ./layout { Row }
+import ./wrapping
+
+// How many lines of script a page holds. The smallest has room for a heading, a blank line, a name,
+// a direction, a row of dialogue and a footer.
+pub type Height = Int where it >= 6
+
+pub table Footer | text: Str {
+  more           | "(MORE)"           // a speech runs over
+  continued      | "(CONTINUED)"      // the page has nothing but headings and names
+  end_of_script  | "(END OF SCRIPT)"  // the script stops at a heading or a name
+}
+
+pub data Page { repeated_name: List<Text>, rows: List<Row>, footer: Footer? }
+
+// The places where a page could end, from worst to best.
+type Break = inside_label | after_label | after_direction | strands_a_row | clean
+
+// A label is a scene heading or a speaker's name, which belongs with what follows it.
+fn is_label(row: Row) -> Bool { row.kind is :heading | :speaker }
+
+spec fn lines_taken(rows: [Row]) -> Int {
+  if rows.is_empty() { 0 } else { rows.size + rows[1..].count(row => row.is_spaced) }
+}
+
+spec fn fits(page: Page, height: Int) -> Bool {
+  footer_lines = if page.footer is none { 0 } else { 1 }
+  page.repeated_name.size + lines_taken(page.rows) + footer_lines <= height
+}
+
+spec fn rows_end_on_label(page: Page) -> Bool {
+  page.rows.last() is some(row) and (row.kind == :heading or row.kind == :speaker)
+}
+
+pub fn paginate(rows: [Row], height: Height) -> List<Page> {
+  // Every row is on one page, in order.
+  claim result.flat_map(page => page.rows) == rows
+
+  // No page is empty or too long.
+  claim every page in result { page.rows.size > 0 and fits(page, height) }
+
+  // No page ends on a heading or a name.
+  claim every page in result { page.footer is not none or not rows_end_on_label(page) }
+
+  // A footer only comes right after one at the script's end, or on a page that has nothing else.
+  claim every i in 0..result.size - 1 {
+    if rows_end_on_label(result[i]) {
+      every row in result[i].rows { is_label(row) }
+    }
+  }
+
+  // A page says (MORE) exactly when the next one starts inside someone's speech.
+  claim every i in 1..result.size {
+    (result[i - 1].footer == :more) == (result[i].rows[0].speaker is not none)
+  }
+
+  // A page that starts inside someone's speech repeats that name.
+  claim every page in result {
+    page.repeated_name == repeated_name(page.rows[0].speaker, height)
+  }
+
+  var pages = List<Page>(), start = 0
+  while start < rows.size {
+    invariant 0 <= start <= rows.size and pages.flat_map(page => page.rows) == rows[..start]
+    invariant if start < rows.size and pages.last() is some(last) {
+      (last.footer == :more) == (rows[start].speaker is not none)
+        and if rows_end_on_label(last) {
+          every row in last.rows { is_label(row) }
+        }
+    }
+
+    page = first_page(rows[start..], height)
+    start += page.rows.size
+    pages.push(page)
+  }
+
+  pages
+}
+
+fn first_page(rows: [Row], height: Height) -> Page {
+  require rows.size > 0
+  claim 0 < result.rows.size <= rows.size and result.rows == rows[..result.rows.size]
+  claim fits(result, height) and result.footer == footer_at(rows, result.rows.size)
+  claim result.repeated_name == repeated_name(rows[0].speaker, height)
+  claim if result.rows.size < rows.size and rows_end_on_label(result) {
+    every row in result.rows { is_label(row) }
+  }
+
+  name = repeated_name(rows[0].speaker, height)
+  end = best_end(rows, room: height - name.size)
+  Page { repeated_name: name, rows: rows[..end], footer: footer_at(rows, end) }
+}
+
+// Returns how many rows to put in `room` lines: up to the last of the best breaks that fit.
+fn best_end(rows: [Row], room: Int) -> Int {
+  require rows.size > 0, room >= 2
+  claim 0 < result <= rows.size
+  claim lines_taken(rows[..result]) + footer_size(rows, result) <= room
+  claim if result < rows.size and is_label(rows[result - 1]) {
+    every i in 0..result { is_label(rows[i]) }
+  }
+
+  var best = 1, lines = 1
+  for at in 1..rows.size {
+    invariant 0 < best <= at and lines == lines_taken(rows[..at]) and lines <= room
+    invariant lines_taken(rows[..best]) + footer_size(rows, best) <= room
+    invariant if best < rows.size and is_label(rows[best - 1]) {
+      every i in 0..if lines < room { at } else { best } { is_label(rows[i]) }
+    }
+
+    lines += if rows[at].is_spaced { 2 } else { 1 }
+    if lines > room { break }
+
+    end = at + 1
+    is_as_good = Int(break_at(rows, end)) >= Int(break_at(rows, best))
+    if is_as_good and lines + footer_size(rows, end) <= room { best = end }
+  }
+
+  best
+}
+
+fn break_at(rows: [Row], end: Int) -> Break {
+  require 0 < end <= rows.size
+
+  next = rows.get(end) else return :clean
+  last = rows[end - 1]
+  if is_label(last) {
+    return if next.is_spaced { :after_label } else { :inside_label }
+  }
+
+  if next.kind == :transition { return :strands_a_row }
+  if next.is_spaced { return :clean }
+  if last.kind == :direction { return :after_direction }
+
+  leaves_one = last.is_spaced or rows.get(end - 2)?.kind == :speaker
+  carries_one = end + 1 == rows.size or rows[end + 1].is_spaced
+  if leaves_one or carries_one { :strands_a_row } else { :clean }
+}
+
+fn footer_at(rows: [Row], end: Int) -> Footer? {
+  require 0 < end <= rows.size
+
+  if end < rows.size and rows[end].speaker is not none { return :more }
+  if not is_label(rows[end - 1]) { return none }
+  if end < rows.size { :continued } else { :end_of_script }
+}
+
+fn footer_size(rows: [Row], end: Int) -> Int {
+  require 0 < end <= rows.size
+
+  if footer_at(rows, end) is none { 0 } else { 1 }
+}
+
+const contd = " (CONT'D)"
+
+// Returns the rows that go above the rest of a speech.
+fn repeated_name(speaker: Str?, height: Height) -> List<Text> {
+  claim result.size <= height / 2
+
+  name = speaker else return []
+  width = layout.column(:speaker).width
+  is_marked = name.upper_ascii().replace("’", "'").contains("CONT'D)")
+  text = name + if is_marked { "" } else { contd }
+  rows = wrapping.wrap(text, width)
+
+  // An absurdly long name is cut short, or it would leave no room for the speech.
+  if rows.size > height / 2 { return [unicode.truncate(name, width - contd.size) + contd] }
+  rows.map(row => "{row}")
+}

@@ -1,0 +1,62 @@
+import ./script
+
+// Shows each page as its lines with a bar between them, leaving out the blank ones.
+fn paged(text: Str, height: Height = 6) -> List<Text> {
+  paginate(layout.lay_out(script.parse(text)), height).map(page => {
+    var lines = page.repeated_name + page.rows.map(row => "{row.text}")
+    if page.footer is some(footer) { lines.push(footer.text) }
+    lines.join("|")
+  })
+}
+
+expect paged("").is_empty()
+
+test "a speech that just fits isn't continued" {
+  expect paged("ANN\n1\n2\n3\n4\n5\n\na") == ["ANN|1|2|3|4|5", "a"]
+}
+
+test "a long speech repeats the name on every page" {
+  expect paged("ANN (V.O.)\n1\n2\n3\n4\n5\n6\n7\n8\n9\n10") == [
+    "ANN (V.O.)|1|2|3|4|(MORE)",
+    "ANN (V.O.) (CONT'D)|5|6|7|8|(MORE)",
+    "ANN (V.O.) (CONT'D)|9|10",
+  ]
+}
+
+test "a name doesn't get (CONT'D) twice" {
+  name = each("ANN (CONT'D)", "ANN (cont’d)")
+  expect paged("{name}\n1\n2\n3\n4\n5\n6")[1] == "{name}|5|6"
+}
+
+test "a heading or a name moves to the next page with what follows it" {
+  expect paged("a\nb\nc\nd\n\nINT. BARN\n\ne") == ["a|b|c|d", "INT. BARN|e"]
+  expect paged("a\nb\nc\nd\n\nANN\n1") == ["a|b|c|d", "ANN|1"]
+  expect paged("a\nb\n\nINT. BARN\n\nANN\n1") == ["a|b", "INT. BARN|ANN|1"]
+}
+
+test "a direction stays with the dialogue below it" {
+  expect paged("ANN\n1\n2\n3\n(beat)\n4\n5") == ["ANN|1|2|3|(MORE)", "ANN (CONT'D)|(beat)|4|5"]
+}
+
+test "a paragraph doesn't leave one row on either page" {
+  expect paged("a\nb\n\nANN\n1\n2\n3") == ["a|b", "ANN|1|2|3"]
+  expect paged("a\nb\nc\nd\n\ne\nf\ng") == ["a|b|c|d", "e|f|g"]
+  expect paged("a\nb\nc\nd\ne\nf\ng") == ["a|b|c|d|e", "f|g"]
+}
+
+test "a transition doesn't start a page" {
+  expect paged("a\nb\nc\n\nd\n\nCUT TO:") == ["a|b|c", "d|CUT TO:"]
+}
+
+test "a footer closes a page that would have to end on a heading or a name" {
+  expect paged("a\n\nINT. BARN") == ["a|INT. BARN|(END OF SCRIPT)"]
+  expect paged("a\nb\nc\nd\n\n@ANN") == ["a|b|c|d", "ANN|(END OF SCRIPT)"]
+  expect paged(".A\n.B\n.C\n.D\ne") == ["A|B|C|(CONTINUED)", "D|e"]
+  expect paged(".A\n.B\nANN\n1\n2") == ["A|B|(CONTINUED)", "ANN|1|2"]
+}
+
+test "a repeated name wraps, and is cut short only if it takes over half the page" {
+  expect repeated_name("DETECTIVE SERGEANT MORRISON (V.O.)", 6)
+    == ["DETECTIVE SERGEANT MORRISON (V.O.)", "(CONT'D)"]
+  expect repeated_name("A".repeat(200), 6) == ["A".repeat(28) + "… (CONT'D)"]
+}
