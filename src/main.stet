@@ -1,6 +1,7 @@
 // screenplay [--lines N] [FILE]
 import cli
 import io
+import ./decoding
 import ./pages
 import ./printing
 import ./script
@@ -22,7 +23,13 @@ fn main() -> u8 {
     return io.report(2, "screenplay: {e}")
   }
 
-  text = input.utf8() else return io.report(1, "screenplay: the input isn't UTF-8")
+  text = decoding.decode(input) catch e {
+    return io.report(
+      1,
+      "screenplay: line {e.line_number} isn't UTF-8. Save the file as UTF-8 text.",
+    )
+  }
+
   output = printing.script_pages(script.parse(text), options.lines)
   io.with_stdout(add => add(output)) catch e {
     return io.report(3, "screenplay: the output is incomplete: {e}")

@@ -57,6 +57,17 @@ test "a missing file or a page that's too short is refused" with scenarios {
   })
 }
 
+test "a file that isn't UTF-8 is refused" with scenarios {
+  with_tool(() => {
+    latin1: List<u8> = ['A', '\n', 0xe9]
+    scenarios.write_file("latin1.txt", latin1)
+    expect run_command("latin1.txt") == CommandResult {
+      exit_code: 1,
+      stderr: "screenplay: line 2 isn't UTF-8. Save the file as UTF-8 text.\n",
+    }
+  })
+}
+
 test "a reader that goes away ends the tool with 141" with scenarios {
   with_tool(() => {
     process = start_command("barn.txt")

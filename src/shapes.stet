@@ -48,16 +48,21 @@ fn forced_kind(text: Str) -> Kind? {
 
 // Tells a mark from the start of "!", "!!!", "...and", ". . . and" or ".45 caliber".
 fn is_punctuation(mark: Str, rest: Str) -> Bool {
-  if rest.is_empty() or rest.starts_with(mark) { return true }
+  if is_invisible(rest) or rest.starts_with(mark) { return true }
   mark == "." and (rest[0].is_digit() or rest.starts_with(" ."))
 }
 
 fn unmarked_shape(text: Str) -> Shape {
-  if text.is_empty() { return :blank }
+  if is_invisible(text) { return :blank }
   if opens_like_heading(text) { return :like_heading }
   if last_parentheses_start(text) == 0 { return :parenthesized }
   if not is_in_capitals(bare_name(text)) { return :plain }
   if is_transition(text) { :like_transition } else { :capitals }
+}
+
+// Pasted text may have lines that look blank, but hold something such as a zero-width space.
+fn is_invisible(text: Str) -> Bool {
+  text.chars.all(char => char.is_space() or unicode.is_default_ignorable(char))
 }
 
 fn opens_like_heading(text: Str) -> Bool {

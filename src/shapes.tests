@@ -22,7 +22,9 @@ test "cuts and fades look like transitions" {
   expect shape("She points TO:") == :plain
 }
 
-test "a line of spaces is blank" { expect shape(each("", "  ", "\u{a0}")) == :blank }
+test "a line with nothing to see is blank" {
+  expect shape(each("", "  ", "\u{a0}", " \u{200b}")) == :blank
+}
 
 test "a mark forces the kind, and is removed" {
   (mark, kind) = each(
