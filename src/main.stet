@@ -1,21 +1,21 @@
-// screenplay [--lines N] [FILE]
+// screenplay [--lines N] [--only pages|speakers] [FILE]
 import cli
 import io
 import ./decoding
 import ./pages
 import ./printing
-import ./script
 
-// Formats a plain-text screenplay as script pages.
+// Formats a plain-text screenplay as script pages, and lists who speaks in each scene.
 //
 // To force what a line is, begin it with a mark:
 //   .heading  !action  @speaker  ~dialogue  ^direction  >transition
 data Options {
   file: cli.FileOrDash?,     // the screenplay, or standard input if it's left out
   lines: pages.Height = 55,  // lines of script on each page, at least 6
+  only: printing.Part?,      // print just the pages, or just the list of speakers
 }
 
-Options is cli.Cli { file as "FILE" }
+Options is cli.Cli { file as "FILE", only as "--only" }
 
 fn main() -> u8 {
   options = cli.read<Options>("screenplay") catch e { return cli.report(e) }
@@ -30,7 +30,7 @@ fn main() -> u8 {
     )
   }
 
-  output = printing.script_pages(script.parse(text), options.lines)
+  output = printing.screenplay(text, options.lines, options.only)
   io.with_stdout(add => add(output)) catch e {
     return io.report(3, "screenplay: the output is incomplete: {e}")
   }

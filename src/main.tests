@@ -33,15 +33,50 @@ const barn_pages = """
 
   """
 
+const barn_speakers = """
+  WHO SPEAKS IN EACH SCENE
+
+  1. INT. BARN - DAY
+       ANN
+
+  """
+
 fn with_tool(scene: fn()) {
   scenarios.run(main, autostart: false, files: [("barn.txt", barn)], scene)
 }
 
 test "prints pages from a file or from standard input" with scenarios {
   with_tool(() => {
-    expect run_command("--lines 7 barn.txt") == CommandResult { stdout: barn_pages }
-    expect run_command("--lines 7", input: barn) == CommandResult { stdout: barn_pages }
-    expect run_command("--lines 7 -", input: barn) == CommandResult { stdout: barn_pages }
+    expect run_command("--only pages --lines 7 barn.txt") == CommandResult { stdout: barn_pages }
+    expect run_command("--only pages --lines 7", input: barn)
+      == CommandResult { stdout: barn_pages }
+    expect run_command("--only pages --lines 7 -", input: barn)
+      == CommandResult { stdout: barn_pages }
+  })
+}
+
+test "the list of speakers follows the pages on a new sheet, or comes alone" with scenarios {
+  with_tool(() => {
+    expect run_command("--lines 7 barn.txt")
+      == CommandResult { stdout: barn_pages + "\u{c}\n" + barn_speakers }
+    expect run_command("--only speakers barn.txt") == CommandResult { stdout: barn_speakers }
+  })
+}
+
+test "the list shows silent scenes, and voices before the first scene" with scenarios {
+  expected = """
+    WHO SPEAKS IN EACH SCENE
+
+       (before any scene heading)
+         ANN
+
+    1. EXT. ROAD
+         (nobody speaks)
+
+    """
+  with_tool(() => {
+    expect run_command("--only speakers", input: "ANN (V.O.)\nListen.\n\nEXT. ROAD")
+      == CommandResult { stdout: expected }
   })
 }
 

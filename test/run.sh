@@ -20,7 +20,7 @@ expect_text() {
 
 printf 'ANN\nHello.\n' > in
 printf '\n%60s\n\n%25s\n%16s\n' 1. ANN Hello. > expected
-expect_exit 0 "$PROGRAM" in
+expect_exit 0 "$PROGRAM" --only pages in
 diff expected out
 
 expect_exit 2 "$PROGRAM" missing

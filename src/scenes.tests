@@ -1,0 +1,19 @@
+test "each scene lists its own speakers, in the order in which they first speak" {
+  lines = script.parse(".A\nBOB\n1\n\nANN\n2\n\nBOB\n3\n\n.B\nBANG\n\n.A\nANN\n4")
+  expect break_down(lines).scenes == [
+    Scene { heading: "A", speakers: ["BOB", "ANN"] },
+    Scene { heading: "B", speakers: [] },
+    Scene { heading: "A", speakers: ["ANN"] },
+  ]
+}
+
+test "extensions, case and spacing don't make another speaker" {
+  lines = script.parse(".A\n@Dr McCoy (V.O.)\n1\n\nDR  MCCOY\n2\n\nDR MCCOY (cont'd)\n3")
+  expect break_down(lines).scenes[0].speakers == ["Dr McCoy"]
+}
+
+test "someone who speaks before the first heading isn't lost" {
+  lines = script.parse("ANN (V.O.)\n1\n\n.A")
+  expect break_down(lines)
+    == Breakdown { opening: ["ANN"], scenes: [Scene { heading: "A", speakers: [] }] }
+}
