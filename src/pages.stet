@@ -166,6 +166,9 @@ fn repeated_name(speaker: Str?, height: Height) -> List<Text> {
   rows = wrapping.wrap(text, width)
 
   // An absurdly long name is cut short, or it would leave no room for the speech.
-  if rows.size > height / 2 { return [unicode.truncate(name, width - contd.size) + contd] }
+  if rows.size > height / 2 {
+    return [unicode.truncate(name, width - contd.size, "...") + contd]
+  }
+
   rows.map(row => "{row}")
 }

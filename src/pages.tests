@@ -58,5 +58,5 @@ test "a footer closes a page that would have to end on a heading or a name" {
 test "a repeated name wraps, and is cut short only if it takes over half the page" {
   expect repeated_name("DETECTIVE SERGEANT MORRISON (V.O.)", 6)
     == ["DETECTIVE SERGEANT MORRISON (V.O.)", "(CONT'D)"]
-  expect repeated_name("A".repeat(200), 6) == ["A".repeat(28) + "… (CONT'D)"]
+  expect repeated_name("A".repeat(200), 6) == ["A".repeat(26) + "... (CONT'D)"]
 }
