@@ -13,6 +13,18 @@ pub data Line {
 fn is_speech(kind: Kind?) -> Bool { kind == :dialogue or kind == :direction }
 
 pub fn parse(text: Str) -> List<Line> {
+  // Dialogue and directions belong to the nearest name above, if there's only speech in between.
+  claim every i in 0..result.size {
+    result[i].speaker
+      == if i == 0 or not is_speech(result[i].kind) {
+        none
+      } else if result[i - 1].kind == :speaker {
+        some(result[i - 1].text)
+      } else {
+        result[i - 1].speaker
+      }
+  }
+
   typed = text.lines().map(line => shapes.read_line(line))
   kinds = classify(typed.map(line => line.shape))
   var lines = List<Line>()
@@ -60,6 +72,13 @@ fn classify(lines: [Shape]) -> List<Kind?> {
   claim every i in 0..lines.size {
     if result[i] == :speaker and lines[i] != :forced(:speaker) {
       lines[i] == :capitals and leads_to_dialogue(result, i + 1)
+    }
+  }
+
+  // Capitals that open a paragraph, with ordinary text right below, are always a speaker.
+  claim every i in 0..lines.size - 1 {
+    if (i == 0 or lines[i - 1] == :blank) and lines[i] == :capitals and lines[i + 1] == :plain {
+      result[i] == :speaker and result[i + 1] == :dialogue
     }
   }
 
