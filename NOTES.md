@@ -12,3 +12,18 @@
 4. No page ends on a scene heading or a speaker's name.
 5. When a speech runs over, the page says `(MORE)`, and the next one repeats the speaker's name.
 6. Nothing runs off the bottom or the side of a page.
+
+## Other rules
+- Text is printed as it's typed: nothing is put in capitals, and each typed line starts a new row. Several blank lines count as one.
+- A speech lasts until a blank line, or a mark other than `~` and `^`. Inside it, even capitals or `INT.` are dialogue.
+- A speaker needs no blank line after a heading or a transition. Capitals directly below action are action.
+- A name in an alphabet without capitals needs `@`.
+- A mark that's alone or doubled is just text (`!`, `!!!`, `...and`), and so is the dot in `. . .` and `.45`. To force a heading that begins with a digit, write `. 1984`.
+- Forced dialogue that doesn't follow a speech is printed with no name, and so gets no `(MORE)`.
+- A word that's wider than its column is cut, with no hyphen.
+- Where it can, a page ends early so as not to part a direction from its dialogue, leave one row of a paragraph alone, or start the next page with a transition.
+- A repeated name that would take over half the page is cut short. One that already says `(CONT'D)` doesn't get another.
+- Transitions go on the right, apart from `FADE IN`.
+- The list has each speaker once per scene, in order of first speech, whatever their case or extension. It isn't a script page, so it has no page numbers or page breaks.
+- Tabs and form feeds become spaces. Other control characters, apart from line breaks, become U+FFFD.
+- A screenplay with no text prints nothing.

@@ -11,7 +11,7 @@ import ./printing
 //   .heading  !action  @speaker  ~dialogue  ^direction  >transition
 data Options {
   file: cli.FileOrDash?,     // the screenplay, or standard input if it's left out
-  lines: pages.Height = 55,  // lines of script on each page, at least 6
+  lines: pages.Height = 55,  // lines of script on each page
   only: printing.Part?,      // print just the pages, or just the list of speakers
 }
 
