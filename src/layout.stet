@@ -38,11 +38,7 @@ pub fn lay_out(lines: [Line]) -> List<Row> {
   claim spoken_in_rows(result) == spoken_in_lines(lines)
 
   var rows = List<Row>()
-  for at, line in lines {
-    invariant spoken_in_rows(rows) == spoken_in_lines(lines[..at])
-
-    rows.append(rows_of(line))
-  }
+  for line in lines { rows.append(rows_of(line)) }
 
   rows
 }

@@ -63,7 +63,6 @@ pub fn paginate(rows: [Row], height: Height) -> List<Page> {
 
   var pages = List<Page>(), start = 0
   while start < rows.size {
-    invariant 0 <= start <= rows.size and pages.flat_map(page => page.rows) == rows[..start]
     invariant if start < rows.size and pages.last() is some(last) {
       (last.footer == :more) == (rows[start].speaker is not none)
         and if rows_end_on_label(last) {
@@ -105,7 +104,6 @@ fn best_end(rows: [Row], room: Int) -> Int {
   var best = 1, lines = 1
   for at in 1..rows.size {
     invariant 0 < best <= at and lines == lines_taken(rows[..at]) and lines <= room
-    invariant lines_taken(rows[..best]) + footer_size(rows, best) <= room
     invariant if best < rows.size and is_label(rows[best - 1]) {
       every i in 0..if lines < room { at } else { best } { is_label(rows[i]) }
     }

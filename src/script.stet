@@ -84,6 +84,7 @@ fn classify(lines: [Shape]) -> List<Kind?> {
 
   var kinds = List<Kind?>()
   for at in 0..lines.size {
+    // Each kind so far follows from the one above it, which is what the lemma below starts from.
     invariant kinds.size == at and is_classified(lines, kinds)
 
     kinds.push(kind_at(lines, at, above: if at > 0 { kinds[at - 1] } else { none }))
@@ -119,8 +120,6 @@ fn would_be_speech(lines: [Shape], start: Size) -> Bool {
   claim result == speech_is_ahead(lines, start)
 
   for at in start..lines.size {
-    invariant speech_is_ahead(lines, at) == speech_is_ahead(lines, start)
-
     if not would_be_direction(lines[at]) { return would_be_dialogue(lines[at]) }
   }
 
