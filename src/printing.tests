@@ -1,85 +1,102 @@
 // Writes generated screenplays, and checks the rules by reading the printed text as a person would.
 import unicode
 import ./decoding
+import ./drafts { Column, Draft, Paragraph, Word }
 
-type WordCount = Int where 1 <= it <= 150
 type PageHeight = Int where 6 <= it <= 55
-type Name = ann | bob
-type Turn { has_direction: Bool, words: WordCount }
-
-type Paragraph =
-  | heading
-  | action(WordCount)
-  | lone_capitals
-  | silent_speaker(Name)
-  | transition
-  | speech(Name, Turn, List<Turn>)
-
-// Each spoken word is different, and is kept with its speaker.
-type Draft { text: Text = "", spoken: List<(Text, Text)> = [] }
-
-fn Draft.write(edit self, paragraph: Paragraph) {
-  match paragraph {
-    :heading => @text += "INT. BARN\n"
-    :action(words) => @text += "rain ".repeat(words) + "\n"
-    :lone_capitals => @text += "BANG\n"
-    :silent_speaker(name) => @text += "@{name.name.upper_ascii()}\n"
-    :transition => @text += "CUT TO:\n"
-    :speech(name, first, rest) => {
-      speaker = name.name.upper_ascii()
-      @text += "{speaker}\n"
-      @say(speaker, first)
-      for turn in rest { @say(speaker, turn) }
-    }
-  }
-
-  @text += "\n"
-}
-
-fn Draft.say(edit self, speaker: Str, turn: Turn) {
-  if turn.has_direction { @text += "(softly)\n" }
-  for _ in 0..turn.words {
-    word = "w{@spoken.size}"
-    @text += "{word} "
-    @spoken.push((speaker, word))
-  }
-
-  @text += "\n"
-}
 
 fn indent_of(line: Str) -> Int { line.size - line.trim_start().size }
 
-test "the printed pages keep every rule" (paragraphs: List<Paragraph>, height: PageHeight) {
-  var draft = Draft {}
-  for paragraph in paragraphs { draft.write(paragraph) }
-  if paragraphs.is_empty() { return }
+fn column_of(line: Str) -> Column {
+  match indent_of(line) {
+    0 => :left
+    10 => :dialogue
+    16 | 17 => :direction
+    22 => :name
+    _ if line.size == 60 => :right
+    else => panic("a line is in no column")
+  }
+}
 
-  var heard = List<(Text, Text)>(), said_more = false
+// The reader only knows who's speaking from a name on this page.
+fn read_words(lines: [Str]) -> List<Word> {
+  var words = List<Word>(), name = List<Str>()
+  for at, line in lines {
+    if line.is_empty() { continue }
+    column = column_of(line)
+    starts_name = column == :name and at > 0 and lines[at - 1].is_empty()
+    if starts_name or column is :left | :right { name.clear() }
+    if column == :name { name.push(line.trim()) }
+    speaker = if column == :name { "" } else { name.join(" ") }
+    for text in line.words() { words.push(Word { column, speaker, text }) }
+  }
+
+  words
+}
+
+fn check_pages(draft: Draft, height: PageHeight) {
+  var seen = List<Word>(), said_more = false
   printed = screenplay(draft.text, height, :pages)
-  for page in printed.split('\u{c}') {
+  for index, page in printed.split('\u{c}').list() {
     page_lines = page.lines()
+    expect page_lines[..3].map(line => "{line.trim()}") == ["", "{index + 1}.", ""]
+
     lines = page_lines[3..]
     expect 1 <= lines.size <= height and lines.all(line => line.size <= 60)
 
-    last = lines[lines.size - 1].trim()
-    expect last is not "" | "INT. BARN" | "ANN" | "BOB" | "ANN (CONT'D)" | "BOB (CONT'D)"
-    expect lines[0].ends_with(" (CONT'D)") == said_more
-    said_more = last == "(MORE)"
+    last = lines[lines.size - 1]
+    has_footer = last.trim() is "(MORE)" | "(CONTINUED)" | "(END OF SCRIPT)"
+    expect not last.is_blank() and (has_footer or column_of(last) != :name)
+    expect not draft.scenes.any(scene => scene.heading.ends_with(last))
 
-    // The reader only knows who's speaking from a name on this page.
-    var speaker = ""
-    for line in lines {
-      if line.contains("BANG") { expect line == "BANG" }
-      match indent_of(line) {
-        22 => speaker = line.trim().trim_suffix(" (CONT'D)")
-        16 => {}
-        10 => for word in line.words() { heard.push((speaker, word)) }
-        else => speaker = ""
-      }
+    // This is empty unless the page before stopped inside someone's speech.
+    speaker = draft.words[seen.size].speaker
+    expect said_more == not speaker.is_empty()
+    repeated = speaker
+      + if said_more and not speaker.ends_with("(cont'd)") { " (CONT'D)" } else { "" }
+    repeated_size = repeated.words().count()
+
+    words = read_words(lines[..lines.size - Int(has_footer)])
+    expect words[repeated_size].speaker == repeated
+    for word in words[repeated_size..] {
+      seen.push(if word.speaker == repeated { Word { ..word, speaker } } else { word })
     }
+
+    said_more = last.trim() == "(MORE)"
   }
 
-  expect heard == draft.spoken and not said_more
+  expect seen == draft.words and not said_more
+}
+
+test "the printed pages keep every rule" (paragraphs: List<Paragraph>, height: PageHeight) {
+  if not paragraphs.is_empty() { check_pages(Draft(paragraphs), height) }
+}
+
+test "the printed list has each scene, with just its speakers" (paragraphs: List<Paragraph>) {
+  if paragraphs.is_empty() { return }
+  draft = Draft(paragraphs)
+  var expected: List<Text> = ["WHO SPEAKS IN EACH SCENE"]
+  for number, scene in draft.scenes {
+    if number == 0 and scene.speakers.is_empty() and draft.scenes.size > 1 { continue }
+    heading = if number == 0 { "(before any scene heading)" } else { "{number}. {scene.heading}" }
+    names = if scene.speakers.is_empty() { "(nobody speaks)" } else { scene.speakers.join("|") }
+    expected.push("{heading}|{names}")
+  }
+
+  name_indent = "{draft.scenes.size - 1}. ".size + 2
+  printed = screenplay(draft.text, 55, :speakers)
+  var entries: List<Text> = [""]
+  for line in printed.lines() {
+    if line.is_empty() { entries.push("") }
+    edit entry = entries[entries.size - 1]
+    if not entry.is_empty() {
+      entry += if indent_of(line) == name_indent { "|" } else { " " }
+    }
+
+    entry += line.trim()
+  }
+
+  expect entries == expected
 }
 
 table Scrap  | text: Str {
