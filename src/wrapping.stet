@@ -1,8 +1,42 @@
 // Breaks a line of text into rows that fit a column.
+part proofs/wrapping
+
 import unicode
 
 // All that shows of a text on paper.
 pub spec fn ink(text: [u8]) -> [u8] { text.filter(byte => byte != ' ') }
+
+// The runs of text between spaces.
+pub spec fn words(text: [u8]) -> [[u8]] {
+  opaque
+  text.parts(' ').filter(word => word.size > 0)
+}
+
+// The words of a text as they're printed in a column: whole, unless they're wider than it is.
+pub spec fn words_in_column(text: [u8], width: Int) -> [[u8]] {
+  words(text).flat_map(word => pieces_of(word, width))
+}
+
+spec fn pieces_of(word: [u8], width: Int) -> [[u8]] {
+  opaque
+
+  claim result.flat_map(piece => piece) == word
+
+  if is_text(word)
+      and not fits(word, width)
+      and 2 <= width <= Int.max_value()
+      and cut(word, width) returns _ {
+    return cut(word, width)
+  }
+
+  [word]
+}
+
+pub spec fn fits(text: [u8], width: Int) -> Bool {
+  is_text(text) and unicode.display_width(text) <= width
+}
+
+spec fn is_text(bytes: [u8]) -> Bool { bytes.size <= 1 << 48 and is_utf8(bytes) }
 
 // Rows end between words. Only a word that's wider than the column is cut.
 pub fn wrap(text: Str, width: Int) -> List<Str> {
@@ -11,33 +45,99 @@ pub fn wrap(text: Str, width: Int) -> List<Str> {
   // Nothing but spaces is lost, and nothing is repeated or moved.
   claim result.flat_map(row => ink(row)) == ink(text)
 
+  // No words are run together, and none that fits is cut in two.
+  claim result.flat_map(row => words(row)) == words_in_column(text, width)
+
   var rows = List<Str>(), rest = skip_spaces(text)
   while not rest.is_empty() {
-    invariant rows.flat_map(row => ink(row)) + ink(rest) == ink(text)
+    invariant rest.is_empty() or rest[0] != ' '
+    invariant rows.flat_map(row => words(row)) + words_in_column(rest, width)
+      == words_in_column(text, width)
 
-    end = first_row_end(rest, width)
-    prove ink(rest[..end]) + ink(rest[end..]) == ink(rest)
-    rows.push(rest[..end])
+    // Other words may follow the last piece of this one.
+    word = first_word(rest)
+    pieces = cut(word, width)
+    start = word.size - pieces[pieces.size - 1].size
+    end = row_end(rest, word.size, width, used: unicode.display_width(word[start..]))
+    prove pieces_of(word, width) == pieces
+    proof rows_have_the_words(rest, word.size, end, pieces, width)
+    spec before = rows
+    rows.extend(pieces[..pieces.size - 1])
+    rows.push(rest[start..end])
+    prove rows.flat_map(row => words(row))
+      == before.flat_map(row => words(row))
+        + pieces[..pieces.size - 1].flat_map(row => words(row))
+        + words(rest[start..end])
     rest = skip_spaces(rest[end..])
   }
 
+  proof spaces_have_no_words(rest)
+  proof same_words_have_same_ink(rows, text, width)
   rows
 }
 
 fn skip_spaces(text: Str) -> Str {
-  claim ink(result) == ink(text)
+  claim words(result) == words(text) and (result.is_empty() or result[0] != ' ')
 
+  proof leading_spaces_add_no_words(text, text.skip(0, " "))
   text[text.skip(0, " ")..]
 }
 
-fn first_row_end(text: Str, width: Int) -> Int {
-  var end = 0, columns = 0, is_in_word = false, word_end: Int? = none
+fn first_word(text: Str) -> Str { text[..text.find_or_end(' ')] }
+
+// Returns where a row ends, if it has `used` some columns up to `from`, which is the end of a word.
+fn row_end(text: Str, from: Int, width: Int, used: Size) -> Int {
+  require 0 <= from <= text.size, from == text.size or text[from] == ' '
+  claim from <= result <= text.size and (result == text.size or text[result] == ' ')
+  claim every word in words(text[from..result]) { fits(word, width) }
+
+  var end = from, columns: Int = used
+  proof spaces_have_no_words(text[from..end])
+  loop {
+    invariant from <= end <= text.size and (end == text.size or text[end] == ' ') and columns >= 0
+    invariant every word in words(text[from..end]) { fits(word, width) }
+
+    start = text.skip(end, " ")
+    word = first_word(text[start..])
+    columns += start - end + unicode.display_width(word)
+    if word.is_empty() or columns > width { return end }
+    proof next_word(text, from, end, start, start + word.size)
+    prove text[start..start + word.size] == word and fits(word, width)
+    end = start + word.size
+  }
+}
+
+fn cut(word: Str, width: Int) -> List<Str> {
+  require width >= 2
+  claim result.flat_map(piece => piece.bytes) == word
+  claim if fits(word, width) { result == [word] }
+  claim if word.size > 0 {
+    every piece in result { piece.size > 0 }
+  }
+
+  if unicode.display_width(word) <= width { return [word] }
+  var pieces = List<Str>(), rest = word
+  while not rest.is_empty() {
+    invariant pieces.flat_map(piece => piece.bytes) + rest == word
+
+    end = fitting_size(rest, width)
+    pieces.push(rest[..end])
+    rest = rest[end..]
+  }
+
+  pieces
+}
+
+// Returns how many bytes of `text` fit in `width` columns, without parting a letter from its marks.
+fn fitting_size(text: Str, width: Int) -> Int {
+  require width >= 2, text.size > 0
+  claim 0 < result <= text.size
+
+  var end = 0, columns = 0
   for grapheme in unicode.graphemes(text) {
-    if grapheme == " " and is_in_word { word_end = end }
-    is_in_word = grapheme != " "
     columns += unicode.display_width(grapheme)
     if columns > width {
-      return word_end else if end > 0 { end } else { bytes_that_fit(grapheme, width) }
+      return if end > 0 { end } else { bytes_that_fit(grapheme, width) }
     }
 
     end += grapheme.size

@@ -7,6 +7,11 @@ test "a word is cut only if it's wider than the column" {
   expect wrap("oh nooooooo way", 6) == ["oh", "nooooo", "oo way"]
 }
 
+test "a row may end before a word that begins with a joiner or an accent" {
+  word = each("\u{200c}cdef", "\u{301}cdef")
+  expect wrap("abc {word}", 6) == ["abc", word]
+}
+
 test "width is counted in columns, and accents stay on their letters" {
   expect wrap("你好世界啊", 5) == ["你好", "世界", "啊"]
   expect wrap("e\u{301}e\u{301}e\u{301}", 2) == ["e\u{301}e\u{301}", "e\u{301}"]
@@ -38,4 +43,16 @@ test "words stay whole, and each row takes all that it can" (sizes: List<WordSiz
 
   text = words.join(" ")
   expect wrap(text, width).join("\n") == expected.join("\n")
+}
+
+type AnyWordSize = Int where 1 <= it <= 100
+
+test "only a word that's too wide is cut, at the column's edge" (
+  sizes: List<AnyWordSize>,
+  width: Width,
+) {
+  words = sizes.map(size => "abcdefghij".repeat(10).first_bytes(size) + "")
+  expected = words.flat_map(word => word.bytes.chunks(width).map(piece => piece.utf8_lossy()))
+  text = words.join("  ")
+  expect wrap(text, width).flat_map(row => row.words().map(word => "{word}")) == expected
 }
