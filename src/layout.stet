@@ -2,7 +2,7 @@
 import unicode
 import ./script { Line }
 import ./shapes { Kind }
-import ./wrapping { ink }
+import ./wrapping { ink, words, words_in_column }
 
 // Six inches of 12-point Courier.
 pub const page_width = 60
@@ -33,7 +33,27 @@ pub spec fn spoken_in_rows(rows: [Row]) -> [u8] {
   rows.flat_map(row => if row.kind == :dialogue { ink(row.text) } else { [] })
 }
 
+// A word, with the kind of line that it's in and the name that it's spoken under.
+pub spec data Word { kind: Kind, speaker: Str?, text: [u8] }
+
+pub spec fn words_in_lines(lines: [Line]) -> [Word] {
+  lines.flat_map(
+    line => as_words(line.kind, line.speaker, words_in_column(line.text, column(line.kind).width))
+  )
+}
+
+pub spec fn words_in_rows(rows: [Row]) -> [Word] {
+  rows.flat_map(row => as_words(row.kind, row.speaker, words(row.text)))
+}
+
+spec fn as_words(kind: Kind, speaker: Str?, texts: [[u8]]) -> [Word] {
+  texts.map(text => Word { kind, speaker, text })
+}
+
 pub fn lay_out(lines: [Line]) -> List<Row> {
+  // Every word of every kind of line is in the rows once, in order.
+  claim words_in_rows(result) == words_in_lines(lines)
+
   // Everything that's spoken is in the rows once, in order.
   claim spoken_in_rows(result) == spoken_in_lines(lines)
 
@@ -44,12 +64,16 @@ pub fn lay_out(lines: [Line]) -> List<Row> {
 }
 
 fn rows_of(line: Line) -> List<Row> {
+  claim words_in_rows(result)
+    == as_words(line.kind, line.speaker, words_in_column(line.text, column(line.kind).width))
   claim spoken_in_rows(result) == if line.kind == :dialogue { ink(line.text) } else { [] }
   claim every row in result { row.kind == line.kind and row.speaker == line.speaker }
 
   var rows = List<Row>()
   texts = wrapping.wrap(line.text, column(line.kind).width)
   for at, text in texts {
+    invariant words_in_rows(rows)
+      == as_words(line.kind, line.speaker, texts[..at].flat_map(row => words(row)))
     invariant spoken_in_rows(rows)
       == if line.kind == :dialogue { texts[..at].flat_map(row => ink(row)) } else { [] }
 

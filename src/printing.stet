@@ -32,6 +32,9 @@ fn script_pages(lines: [Line], height: Height) -> Text {
 }
 
 fn typeset(lines: [Line], height: Height) -> List<Page> {
+  // Every word is on the pages once, in order, with its own kind and speaker.
+  claim layout.words_in_rows(result.flat_map(page => page.rows)) == layout.words_in_lines(lines)
+
   // Everything that's spoken is on the pages once, in order.
   claim layout.spoken_in_rows(result.flat_map(page => page.rows)) == layout.spoken_in_lines(lines)
 
