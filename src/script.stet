@@ -1,5 +1,5 @@
 // Works out what each line of a screenplay is, from its shape and its neighbors.
-import ./shapes { Kind, Shape }
+import ./shapes { Kind, Shape, TypedLine }
 
 // A line that isn't blank.
 pub data Line {
@@ -12,7 +12,21 @@ pub data Line {
 // Whether a line belongs below a speaker's name. Here and below, a blank line's kind is none.
 fn is_speech(kind: Kind?) -> Bool { kind == :dialogue or kind == :direction }
 
+// The positions of the lines that aren't blank, among the first `count`.
+spec fn not_blank(lines: [TypedLine], count: Int) -> [Int] {
+  range_list(0, count).filter(at => lines.get(at) is some(line) and line.shape != :blank)
+}
+
 pub fn parse(text: Str) -> List<Line> {
+  spec as_typed = text.lines().map(line => shapes.read_line(line))
+  spec classified = classify(as_typed.map(line => line.shape))
+
+  // Each typed line that isn't blank is here once, in order, with its own text and kind.
+  claim result.size == not_blank(as_typed, as_typed.size).size
+  claim every i, at in not_blank(as_typed, as_typed.size) {
+    result[i].text == as_typed[at].text and result[i].kind == classified[at]
+  }
+
   // Dialogue and directions belong to the nearest name above, if there's only speech in between.
   claim every i in 0..result.size {
     result[i].speaker
@@ -29,6 +43,11 @@ pub fn parse(text: Str) -> List<Line> {
   kinds = classify(typed.map(line => line.shape))
   var lines = List<Line>()
   for at, line in typed {
+    invariant lines.size == not_blank(typed, at).size
+    invariant every i, from in not_blank(typed, at) {
+      lines[i].text == typed[from].text and lines[i].kind == kinds[from]
+    }
+
     kind = kinds[at] else continue
     above = if at > 0 { kinds[at - 1] } else { none }
     speaker = if is_speech(kind) { current_speaker(lines.last()) } else { none }
@@ -79,6 +98,21 @@ fn classify(lines: [Shape]) -> List<Kind?> {
   claim every i in 0..lines.size - 1 {
     if (i == 0 or lines[i - 1] == :blank) and lines[i] == :capitals and lines[i + 1] == :plain {
       result[i] == :speaker and result[i + 1] == :dialogue
+    }
+  }
+
+  // An unmarked line is part of a speech exactly when it's right below a name or more of one.
+  // There, it's spoken unless it's in parentheses.
+  claim every i in 0..lines.size {
+    if lines[i] is not :blank | :forced(_) {
+      if i > 0 and result[i - 1] is some(:speaker | :dialogue | :direction) {
+        result[i] == if lines[i] == :parenthesized { Kind.direction } else { Kind.dialogue }
+      } else {
+        result[i] != :dialogue
+          and result[i] != :direction
+          and (result[i] == :heading) == (lines[i] == :like_heading)
+          and (result[i] == :transition) == (lines[i] == :like_transition)
+      }
     }
   }
 
