@@ -27,7 +27,42 @@ const heading_openers: List<Text> = ["INT", "EXT", "INT/EXT", "EXT/INT", "I/E"]
 const opener_ends = ascii_set(". ")
 const fades: List<Text> = ["FADE IN", "FADE OUT", "FADE TO BLACK", "CUT TO BLACK"]
 
+spec fn shows(text: Str) -> Bool {
+  any char in text.chars {
+    not char.is_space() and not unicode.is_default_ignorable(char)
+  }
+}
+
+spec fn has_only_capitals(text: Str) -> Bool {
+  (any char in text.chars { unicode.is_upper(char) })
+    and every char in text.chars { not unicode.is_lower(char) }
+}
+
 pub fn read_line(line: Str) -> TypedLine {
+  spec typed = unicode.trim(line)
+
+  // Only a mark and the spaces at either end are taken off, and only a mark forces a kind.
+  claim if result.shape is :forced(kind) {
+    typed.strip_prefix(kind.mark) is some(rest) and result.text == unicode.trim(rest)
+  } else {
+    result.text == typed
+  }
+
+  // A mark always does, unless it's alone or doubled, or it's a dot that's part of the text.
+  claim every kind: Kind {
+    if typed.strip_prefix(kind.mark) is some(rest) and shows(rest) {
+      is_text = rest.starts_with(kind.mark)
+        or (kind == :heading and (rest[0].is_digit() or rest.starts_with(" .")))
+      (result.shape == :forced(kind)) == not is_text
+    }
+  }
+
+  // A line with something to see is never taken for a blank one.
+  claim if result.shape == :blank { not shows(typed) }
+
+  // Apart from its extensions, a line in capitals has a capital and no small letter.
+  claim if result.shape == :capitals { has_only_capitals(bare_name(typed)) }
+
   text = unicode.trim(line)
   if forced_kind(text) is some(kind) {
     return TypedLine { shape: :forced(kind), text: unicode.trim(text.trim_prefix(kind.mark)) }
@@ -75,8 +110,15 @@ fn is_transition(text: Str) -> Bool {
 }
 
 fn is_in_capitals(text: Str) -> Bool {
+  claim result == has_only_capitals(text)
+
   var has_capital = false
   for char in text.chars {
+    invariant (has_capital or any next in _rest.chars { unicode.is_upper(next) })
+      == any each in text.chars { unicode.is_upper(each) }
+    invariant (every next in _rest.chars { not unicode.is_lower(next) })
+      == every each in text.chars { not unicode.is_lower(each) }
+
     if unicode.is_lower(char) { return false }
     if unicode.is_upper(char) { has_capital = true }
   }
@@ -99,6 +141,8 @@ fn last_parentheses_start(text: Str) -> Int? {
 
 // Returns a speaker's name without extensions such as "(V.O.)" and "(cont'd)".
 pub fn bare_name(speaker: Str) -> Str {
+  claim if not speaker.ends_with(")") { result == speaker }
+
   var name = speaker
   while last_parentheses_start(name) is some(start) and start > 0 {
     name = unicode.trim(name[..start])
