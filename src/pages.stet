@@ -1,7 +1,6 @@
 // Divides rows into pages, and continues the speeches that run over.
-import unicode
 import ./layout { Row }
-import ./wrapping
+import ./wrapping { words, words_in_column }
 
 // How many lines of script a page holds. The smallest has room for a heading, a blank line, a name,
 // a direction, a row of dialogue and a footer.
@@ -34,6 +33,22 @@ spec fn rows_end_on_label(page: Page) -> Bool {
   page.rows.last() is some(row) and (row.kind == :heading or row.kind == :speaker)
 }
 
+// Whether `rows` are the name of `speaker`, as it's repeated above the rest of a speech.
+spec fn repeats(rows: [Text], speaker: Str?, height: Int) -> Bool {
+  opaque
+  name = speaker else return rows.is_empty()
+  says_so = name.upper_ascii().replace("’", "'").contains("CONT'D)")
+  in_full = words_in_column(if says_so { name.bytes } else { name.bytes + " (CONT'D)" }, 38)
+  rows.flat_map(row => words(row)) == in_full
+    or (in_full.size > height / 2 and rows.size == 1 and is_cut_short(rows[0], name))
+}
+
+spec fn is_cut_short(row: [u8], name: [u8]) -> Bool {
+  ending = "... (CONT'D)".bytes
+  kept = row.size - ending.size
+  0 < kept <= name.size and row == name[..kept] + ending
+}
+
 pub fn paginate(rows: [Row], height: Height) -> List<Page> {
   // Every row is on one page, in order.
   claim result.flat_map(page => page.rows) == rows
@@ -56,10 +71,8 @@ pub fn paginate(rows: [Row], height: Height) -> List<Page> {
     (result[i - 1].footer == :more) == (result[i].rows[0].speaker is not none)
   }
 
-  // A page that starts inside someone's speech repeats that name.
-  claim every page in result {
-    page.repeated_name == repeated_name(page.rows[0].speaker, height)
-  }
+  // A page that starts inside someone's speech repeats that name, and no other page repeats one.
+  claim every page in result { repeats(page.repeated_name, page.rows[0].speaker, height) }
 
   var pages = List<Page>(), start = 0
   while start < rows.size {
@@ -82,7 +95,7 @@ fn first_page(rows: [Row], height: Height) -> Page {
   require rows.size > 0
   claim 0 < result.rows.size <= rows.size and result.rows == rows[..result.rows.size]
   claim fits(result, height) and result.footer == footer_at(rows, result.rows.size)
-  claim result.repeated_name == repeated_name(rows[0].speaker, height)
+  claim repeats(result.repeated_name, rows[0].speaker, height)
   claim if result.rows.size < rows.size and rows_end_on_label(result) {
     every row in result.rows { is_label(row) }
   }
@@ -155,7 +168,7 @@ const contd = " (CONT'D)"
 
 // Returns the rows that go above the rest of a speech.
 fn repeated_name(speaker: Str?, height: Height) -> List<Text> {
-  claim result.size <= height / 2
+  claim result.size <= height / 2 and repeats(result, speaker, height)
 
   name = speaker else return []
   width = layout.column(:speaker).width
@@ -165,7 +178,8 @@ fn repeated_name(speaker: Str?, height: Height) -> List<Text> {
 
   // An absurdly long name is cut short, or it would leave no room for the speech.
   if rows.size > height / 2 {
-    return [unicode.truncate(name, width - contd.size, "...") + contd]
+    ending = "..." + contd
+    return [name[..wrapping.fitting_size(name, width - ending.size)] + ending]
   }
 
   rows.map(row => "{row}")

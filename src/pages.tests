@@ -60,3 +60,8 @@ test "a repeated name wraps, and is cut short only if it takes over half the pag
     == ["DETECTIVE SERGEANT MORRISON (V.O.)", "(CONT'D)"]
   expect repeated_name("A".repeat(200), 6) == ["A".repeat(26) + "... (CONT'D)"]
 }
+
+test "a name that's cut short keeps its letters whole" {
+  expect repeated_name("e\u{301}".repeat(200), 6) == ["e\u{301}".repeat(26) + "... (CONT'D)"]
+  expect repeated_name("a" + "你".repeat(200), 6) == ["a" + "你".repeat(12) + "... (CONT'D)"]
+}

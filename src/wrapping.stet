@@ -48,8 +48,13 @@ pub fn wrap(text: Str, width: Int) -> List<Str> {
   // No words are run together, and none that fits is cut in two.
   claim result.flat_map(row => words(row)) == words_in_column(text, width)
 
+  // Each row begins with a word.
+  claim every row in result { row.size > 0 and row[0] != ' ' }
+  claim result.size <= words_in_column(text, width).size
+
   var rows = List<Str>(), rest = skip_spaces(text)
   while not rest.is_empty() {
+    invariant every row in rows { row.size > 0 and row[0] != ' ' }
     invariant rest.is_empty() or rest[0] != ' '
     invariant rows.flat_map(row => words(row)) + words_in_column(rest, width)
       == words_in_column(text, width)
@@ -61,6 +66,8 @@ pub fn wrap(text: Str, width: Int) -> List<Str> {
     end = row_end(rest, word.size, width, used: unicode.display_width(word[start..]))
     prove pieces_of(word, width) == pieces
     proof rows_have_the_words(rest, word.size, end, pieces, width)
+    proof pieces_begin_without_space(pieces)
+    prove rest[start] == pieces[pieces.size - 1][0]
     spec before = rows
     rows.extend(pieces[..pieces.size - 1])
     rows.push(rest[start..end])
@@ -72,6 +79,7 @@ pub fn wrap(text: Str, width: Int) -> List<Str> {
   }
 
   proof spaces_have_no_words(rest)
+  proof no_more_rows_than_words(rows)
   proof same_words_have_same_ink(rows, text, width)
   rows
 }
@@ -129,7 +137,7 @@ fn cut(word: Str, width: Int) -> List<Str> {
 }
 
 // Returns how many bytes of `text` fit in `width` columns, without parting a letter from its marks.
-fn fitting_size(text: Str, width: Int) -> Int {
+pub fn fitting_size(text: Str, width: Int) -> Int {
   require width >= 2, text.size > 0
   claim 0 < result <= text.size
 

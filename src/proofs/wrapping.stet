@@ -175,3 +175,24 @@ proof fn same_words_have_same_ink(rows: [[u8]], text: [u8], width: Int) {
   ink_is_in_pieces(words(text), width)
   ink_is_in_words(text)
 }
+
+proof fn pieces_begin_without_space(pieces: [[u8]]) {
+  require not pieces.flat_map(piece => piece).has(' ')
+  claim every piece in pieces { not piece.has(' ') }
+  decreases pieces.size
+
+  if pieces.size > 0 { pieces_begin_without_space(pieces[..pieces.size - 1]) }
+}
+
+proof fn no_more_rows_than_words(rows: [[u8]]) {
+  require every row in rows { row.size > 0 and row[0] != ' ' }
+  claim rows.size <= rows.flat_map(row => words(row)).size
+  decreases rows.size
+
+  if rows.last() is some(last) {
+    no_more_rows_than_words(rows[..rows.size - 1])
+    ink_is_in_words(last)
+    prove ink(last).size > 0
+    prove words(last).size > 0
+  }
+}
