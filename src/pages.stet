@@ -29,9 +29,22 @@ spec fn fits(page: Page, height: Int) -> Bool {
   page.repeated_name.size + lines_taken(page.rows) + footer_lines <= height
 }
 
+// The claims' own word for a label, so that a slip in `is_label` can't change them too.
+spec fn is_heading_or_name(row: Row) -> Bool { row.kind == :heading or row.kind == :speaker }
+
 spec fn rows_end_on_label(page: Page) -> Bool {
-  page.rows.last() is some(row) and (row.kind == :heading or row.kind == :speaker)
+  page.rows.last() is some(row) and is_heading_or_name(row)
 }
+
+// Whether `rows` would fill `room` lines before anything but labels came. One line is kept for a
+// footer.
+spec fn only_labels_fit(rows: [Row], room: Int) -> Bool {
+  every i in 0..rows.size {
+    if lines_taken(rows[..i + 1]) < room { is_heading_or_name(rows[i]) }
+  }
+}
+
+spec fn rows_on(pages: [Page]) -> [Row] { pages.flat_map(page => page.rows) }
 
 // Whether `rows` are the name of `speaker`, as it's repeated above the rest of a speech.
 spec fn repeats(rows: [Text], speaker: Str?, height: Int) -> Bool {
@@ -59,10 +72,23 @@ pub fn paginate(rows: [Row], height: Height) -> List<Page> {
   // No page ends on a heading or a name.
   claim every page in result { page.footer is not none or not rows_end_on_label(page) }
 
-  // A footer only comes right after one at the script's end, or on a page that has nothing else.
+  // A footer only comes right after one at the script's end, or on a page where nothing else fits.
   claim every i in 0..result.size - 1 {
     if rows_end_on_label(result[i]) {
-      every row in result[i].rows { is_label(row) }
+      (every row in result[i].rows { is_heading_or_name(row) })
+        and only_labels_fit(
+          rows[rows_on(result[..i]).size..],
+          height - result[i].repeated_name.size,
+        )
+    }
+  }
+
+  // The other two footers only follow a label, and the last page never says that there's more.
+  claim every i, page in result {
+    if i + 1 == result.size {
+      page.footer == if rows_end_on_label(page) { some(Footer.end_of_script) } else { none }
+    } else if page.footer != :more {
+      page.footer == if rows_end_on_label(page) { some(Footer.continued) } else { none }
     }
   }
 
@@ -79,7 +105,23 @@ pub fn paginate(rows: [Row], height: Height) -> List<Page> {
     invariant if start < rows.size and pages.last() is some(last) {
       (last.footer == :more) == (rows[start].speaker is not none)
         and if rows_end_on_label(last) {
-          every row in last.rows { is_label(row) }
+          every row in last.rows { is_heading_or_name(row) }
+        }
+    }
+
+    invariant 0 <= start <= rows.size and rows_on(pages) == rows[..start]
+    invariant every i, page in pages {
+      if i + 1 == pages.size and start == rows.size {
+        page.footer == if rows_end_on_label(page) { some(Footer.end_of_script) } else { none }
+      } else if page.footer != :more {
+        page.footer == if rows_end_on_label(page) { some(Footer.continued) } else { none }
+      }
+    }
+
+    invariant every i, page in pages {
+      rows_on(pages[..i]).size <= rows.size
+        and if rows_end_on_label(page) and (i + 1 < pages.size or start < rows.size) {
+          only_labels_fit(rows[rows_on(pages[..i]).size..], height - page.repeated_name.size)
         }
     }
 
@@ -97,7 +139,8 @@ fn first_page(rows: [Row], height: Height) -> Page {
   claim fits(result, height) and result.footer == footer_at(rows, result.rows.size)
   claim repeats(result.repeated_name, rows[0].speaker, height)
   claim if result.rows.size < rows.size and rows_end_on_label(result) {
-    every row in result.rows { is_label(row) }
+    (every row in result.rows { is_heading_or_name(row) })
+      and only_labels_fit(rows, height - result.repeated_name.size)
   }
 
   name = repeated_name(rows[0].speaker, height)
@@ -111,7 +154,7 @@ fn best_end(rows: [Row], room: Int) -> Int {
   claim 0 < result <= rows.size
   claim lines_taken(rows[..result]) + footer_size(rows, result) <= room
   claim if result < rows.size and is_label(rows[result - 1]) {
-    every i in 0..result { is_label(rows[i]) }
+    (every i in 0..result { is_label(rows[i]) }) and only_labels_fit(rows, room)
   }
 
   var best = 1, lines = 1
@@ -122,7 +165,14 @@ fn best_end(rows: [Row], room: Int) -> Int {
     }
 
     lines += if rows[at].is_spaced { 2 } else { 1 }
-    if lines > room { break }
+    if lines > room {
+      prove lines == lines_taken(rows[..at + 1])
+      prove every i in at..rows.size { lines_taken(rows[..i + 1]) > room } by {
+        more_rows_take_more_lines(rows, at + 1, i + 1)
+      }
+
+      break
+    }
 
     end = at + 1
     is_as_good = Int(break_at(rows, end)) >= Int(break_at(rows, best))
@@ -183,4 +233,11 @@ fn repeated_name(speaker: Str?, height: Height) -> List<Text> {
   }
 
   rows.map(row => "{row}")
+}
+
+proof fn more_rows_take_more_lines(rows: [Row], fewer: Int, more: Int) {
+  require 0 < fewer <= more <= rows.size
+  claim lines_taken(rows[..fewer]) <= lines_taken(rows[..more])
+
+  prove rows[..more][1..] == rows[..fewer][1..] + rows[fewer..more]
 }
