@@ -9,9 +9,65 @@ pub data Scene { heading: Str, speakers: List<Str> }
 // `opening` is those who speak before the first heading, such as a voice over a black screen.
 pub data Breakdown { opening: List<Str>, scenes: List<Scene> }
 
+// The positions of the headings, among the first `count` lines.
+spec fn headings(lines: [Line], count: Int) -> [Int] {
+  range_list(0, count).filter(at => lines.get(at) is some(line) and line.kind == :heading)
+}
+
+spec fn until_heading(lines: [Line]) -> [Line] {
+  lines[..lines.find_where(line => line.kind == :heading) else lines.size]
+}
+
+// Those who speak in `lines`, in the order in which they first do.
+spec fn cast(lines: [Line]) -> [Str] {
+  // Nobody is left out, made up or listed twice.
+  claim every line in lines {
+    line.kind != :speaker or any name in result { is_same_person(name, name_in(line)) }
+  }
+
+  claim every name in result {
+    any line in lines { line.kind == :speaker and name == name_in(line) }
+  }
+
+  claim every i in 0..result.size {
+    every j in 0..i { not is_same_person(result[j], result[i]) }
+  }
+
+  last = lines.last() else return []
+  before = cast(lines[..lines.size - 1])
+  is_new = last.kind == :speaker
+    and every name in before { not is_same_person(name, name_in(last)) }
+  if is_new { before + [name_in(last)] } else { before }
+}
+
+spec fn name_in(line: Line) -> Str {
+  if shapes.bare_name(line.text) returns _ { shapes.bare_name(line.text) } else { line.text }
+}
+
+spec fn is_same_person(a: Str, b: Str) -> Bool { key_of(a) == key_of(b) }
+
+spec fn key_of(name: Str) -> Text {
+  if person_key(name) returns _ { person_key(name) } else { "" }
+}
+
 pub fn break_down(lines: [Line]) -> Breakdown {
+  claim result.opening == cast(until_heading(lines))
+
+  // Each heading has one scene, in order, with just those who speak before the next heading.
+  claim result.scenes.size == headings(lines, lines.size).size
+  claim every i, at in headings(lines, lines.size) {
+    result.scenes[i].heading == lines[at].text
+      and result.scenes[i].speakers == cast(until_heading(lines[at + 1..]))
+  }
+
   var scenes = List<Scene>()
   for at, line in lines {
+    invariant scenes.size == headings(lines, at).size
+    invariant every i, from in headings(lines, at) {
+      scenes[i].heading == lines[from].text
+        and scenes[i].speakers == cast(until_heading(lines[from + 1..]))
+    }
+
     if line.kind == :heading {
       scenes.push(Scene { heading: line.text, speakers: speakers_until_heading(lines[at + 1..]) })
     }
@@ -21,13 +77,24 @@ pub fn break_down(lines: [Line]) -> Breakdown {
 }
 
 fn speakers_until_heading(lines: [Line]) -> List<Str> {
+  claim result == cast(until_heading(lines))
+
   var names = List<Str>(), seen = Set<Text>()
-  for line in lines {
+  for at, line in lines {
+    invariant names == cast(lines[..at]) and every i in 0..at { lines[i].kind != :heading }
+    invariant every name in names { seen.has(key_of(name)) }
+    invariant every key in seen {
+      any name in names { key == key_of(name) }
+    }
+
     if line.kind == :heading { break }
     if line.kind != :speaker { continue }
     name = shapes.bare_name(line.text)
-    if seen.add(unicode.name_key(unicode.words(name).join(" "))) { names.push(name) }
+    if seen.add(person_key(name)) { names.push(name) }
   }
 
   names
 }
+
+// Names that differ only in case or spacing have the same key.
+fn person_key(name: Str) -> Text { unicode.name_key(unicode.words(name).join(" ")) }

@@ -17,3 +17,15 @@ test "someone who speaks before the first heading isn't lost" {
   expect break_down(lines)
     == Breakdown { opening: ["ANN"], scenes: [Scene { heading: "A", speakers: [] }] }
 }
+
+test "names that are nearly the same are different speakers" {
+  (one, other) = each(
+    ("ANN", "ANNA"),
+    ("GUARD 1", "GUARD 2"),
+    ("JO ANN", "JOANN"),
+    ("RENE", "RENÉ"),
+    ("COP (TALL) ONE", "COP (TALL) TWO"),
+  )
+  lines = script.parse(".A\n{one}\n1\n\n{other}\n2")
+  expect break_down(lines).scenes[0].speakers == [one, other]
+}
