@@ -20,13 +20,13 @@ type Break = inside_label | after_label | after_direction | strands_a_row | clea
 // A label is a scene heading or a speaker's name, which belongs with what follows it.
 fn is_label(row: Row) -> Bool { row.kind is :heading | :speaker }
 
-spec fn lines_taken(rows: [Row]) -> Int {
+pub spec fn lines_taken(rows: [Row]) -> Int {
   if rows.is_empty() { 0 } else { rows.size + rows[1..].count(row => row.is_spaced) }
 }
 
-spec fn fits(page: Page, height: Int) -> Bool {
+pub spec fn lines_on(page: Page) -> Int {
   footer_lines = if page.footer is none { 0 } else { 1 }
-  page.repeated_name.size + lines_taken(page.rows) + footer_lines <= height
+  page.repeated_name.size + lines_taken(page.rows) + footer_lines
 }
 
 // The claims' own word for a label, so that a slip in `is_label` can't change them too.
@@ -67,7 +67,7 @@ pub fn paginate(rows: [Row], height: Height) -> List<Page> {
   claim result.flat_map(page => page.rows) == rows
 
   // No page is empty or too long.
-  claim every page in result { page.rows.size > 0 and fits(page, height) }
+  claim every page in result { page.rows.size > 0 and lines_on(page) <= height }
 
   // No page ends on a heading or a name.
   claim every page in result { page.footer is not none or not rows_end_on_label(page) }
@@ -136,7 +136,7 @@ pub fn paginate(rows: [Row], height: Height) -> List<Page> {
 fn first_page(rows: [Row], height: Height) -> Page {
   require rows.size > 0
   claim 0 < result.rows.size <= rows.size and result.rows == rows[..result.rows.size]
-  claim fits(result, height) and result.footer == footer_at(rows, result.rows.size)
+  claim lines_on(result) <= height and result.footer == footer_at(rows, result.rows.size)
   claim repeats(result.repeated_name, rows[0].speaker, height)
   claim if result.rows.size < rows.size and rows_end_on_label(result) {
     (every row in result.rows { is_heading_or_name(row) })

@@ -1,5 +1,5 @@
 // Turns a screenplay into the text that's printed.
-import ./layout
+import ./layout { Row }
 import ./pages { Footer, Height, Page }
 import ./scenes
 import ./script { Line }
@@ -9,6 +9,47 @@ import ./wrapping
 const new_sheet = "\u{c}"
 
 pub type Part = pages | speakers
+
+spec fn text_of(lines: [[u8]]) -> [u8] { lines.flat_map(line => line + ['\n']) }
+
+spec fn at_column(indent: Int, text: [u8]) -> [u8] { repeated_byte(' ', indent) + text }
+
+// The lines that are printed for some pages. Each after the first begins with a form feed.
+spec fn sheets(all: [Page]) -> [[u8]] {
+  last = all.last() else return []
+  top = if all.size > 1 { "\u{c}".bytes } else { [] }
+  number = (signed_decimal(all.size) + ['.']).pad_start(60, ' ')
+  sheets(all[..all.size - 1]) + [top, number, []] + script_on(last)
+}
+
+// The lines below a page's number.
+spec fn script_on(page: Page) -> [[u8]] {
+  // As printed, a page is as long as it was measured to be, and ends with its footer or last row.
+  claim result.size == pages.lines_on(page)
+  claim if page.footer is some(footer) {
+    result.last() is some(line) and line.ends_with(footer.text)
+  } else if page.rows.last() is some(row) {
+    result.last() == at_column(row.indent, row.text)
+  }
+
+  page.repeated_name.map(name => at_column(22, name))
+    + row_lines(page.rows)
+    + footer_lines(page.footer)
+}
+
+spec fn row_lines(rows: [Row]) -> [[u8]] {
+  claim result.size == pages.lines_taken(rows)
+
+  last = rows.last() else return []
+  above = row_lines(rows[..rows.size - 1])
+  line = at_column(last.indent, last.text)
+  if rows.size > 1 and last.is_spaced { above + [[], line] } else { above + [line] }
+}
+
+spec fn footer_lines(footer: Footer?) -> [[u8]] {
+  shown = footer else return []
+  [at_column(if shown == :more { 22 } else { 60 - shown.text.size }, shown.text)]
+}
 
 // Returns the pages and then the list of speakers, or `only` one of them.
 pub fn screenplay(text: Str, height: Height, only: Part?) -> Text {
@@ -22,8 +63,13 @@ pub fn screenplay(text: Str, height: Height, only: Part?) -> Text {
 }
 
 fn script_pages(lines: [Line], height: Height) -> Text {
+  claim result == text_of(sheets(typeset(lines, height)))
+
   var output = ""
-  for index, page in typeset(lines, height) {
+  all = typeset(lines, height)
+  for index, page in all {
+    invariant output == text_of(sheets(all[..index]))
+
     if index > 0 { output += new_sheet }
     output += page_text(page, number: index + 1)
   }
@@ -42,9 +88,20 @@ fn typeset(lines: [Line], height: Height) -> List<Page> {
 }
 
 fn page_text(page: Page, number: Int) -> Text {
+  spec header = text_of([[], (signed_decimal(number) + ['.']).pad_start(60, ' '), []])
+  claim result == header + text_of(script_on(page))
+
   var text = "\n" + "{number}.".pad_start(layout.page_width) + "\n\n"
-  for name in page.repeated_name { text += indented(layout.column(:speaker).indent, name) }
+  for at, name in page.repeated_name {
+    invariant text == header + text_of(page.repeated_name[..at].map(row => at_column(22, row)))
+
+    text += indented(layout.column(:speaker).indent, name)
+  }
+
+  spec top = text
   for at, row in page.rows {
+    invariant text == top + text_of(row_lines(page.rows[..at]))
+
     if at > 0 and row.is_spaced { text += "\n" }
     text += indented(row.indent, row.text)
   }
@@ -89,4 +146,8 @@ fn hanging(prefix: Str, text: Str) -> Text {
   prefix + rows.join("\n" + " ".repeat(prefix.size)) + "\n"
 }
 
-fn indented(indent: Int, text: Str) -> Text { " ".repeat(indent) + text + "\n" }
+fn indented(indent: Int, text: Str) -> Text {
+  claim result == at_column(indent, text) + ['\n']
+
+  " ".repeat(indent) + text + "\n"
+}
