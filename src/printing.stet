@@ -1,7 +1,9 @@
 // Turns a screenplay into the text that's printed.
+part proofs/printing
+
 import ./layout { Row }
 import ./pages { Footer, Height, Page }
-import ./scenes
+import ./scenes { Breakdown, Scene }
 import ./script { Line }
 import ./wrapping
 
@@ -49,6 +51,36 @@ spec fn row_lines(rows: [Row]) -> [[u8]] {
 spec fn footer_lines(footer: Footer?) -> [[u8]] {
   shown = footer else return []
   [at_column(if shown == :more { 22 } else { 60 - shown.text.size }, shown.text)]
+}
+
+// A text without its spacing.
+spec fn visible(text: [u8]) -> [u8] { text.filter(byte => byte is not ' ' | '\n') }
+
+// What the list of speakers says, apart from its spacing.
+spec fn listing(breakdown: Breakdown) -> [u8] {
+  list_top(breakdown) + numbered_entries(breakdown.scenes)
+}
+
+spec fn list_top(breakdown: Breakdown) -> [u8] {
+  opaque
+  has_opening = breakdown.opening.size > 0 or breakdown.scenes.size == 0
+  opening = if has_opening { entry("(before any scene heading)", breakdown.opening) } else { [] }
+  visible("WHO SPEAKS IN EACH SCENE\n") + opening
+}
+
+spec fn numbered_entries(all: [Scene]) -> [u8] {
+  last = all.last() else return []
+  number = visible(signed_decimal(all.size) + ['.'])
+  numbered_entries(all[..all.size - 1]) + number + entry(last.heading, last.speakers)
+}
+
+spec fn entry(heading: [u8], speakers: [Str]) -> [u8] {
+  visible(heading)
+    + if speakers.is_empty() {
+      visible("(nobody speaks)")
+    } else {
+      speakers.flat_map(name => visible(name))
+    }
 }
 
 // Returns the pages and then the list of speakers, or `only` one of them.
@@ -118,31 +150,54 @@ fn footer_indent(footer: Footer) -> Int {
 }
 
 fn speaker_list(lines: [Line]) -> Text {
+  claim visible(result) == listing(scenes.break_down(lines))
+
   breakdown = scenes.break_down(lines)
   margin = "{breakdown.scenes.size}. ".size
   var text = "WHO SPEAKS IN EACH SCENE\n"
+  proof padding_is_invisible(margin)
   if not breakdown.opening.is_empty() or breakdown.scenes.is_empty() {
     text += list_entry(" ".repeat(margin), "(before any scene heading)", breakdown.opening)
   }
 
+  prove visible(text) == list_top(breakdown)
   for index, scene in breakdown.scenes {
+    invariant visible(text) == list_top(breakdown) + numbered_entries(breakdown.scenes[..index])
+
+    proof number_shows(index + 1, margin)
     text += list_entry("{index + 1}. ".pad_start(margin), scene.heading, scene.speakers)
   }
 
+  prove breakdown.scenes[..breakdown.scenes.size] == breakdown.scenes
+  prove visible(text) == listing(breakdown)
   text
 }
 
 fn list_entry(number: Str, heading: Str, speakers: [Str]) -> Text {
+  claim visible(result) == visible(number) + entry(heading, speakers)
+
   margin = " ".repeat(number.size + 2)
+  proof padding_is_invisible(number.size + 2)
   var text = "\n" + hanging(number, heading)
-  for name in speakers { text += hanging(margin, name) }
+  for at, name in speakers {
+    invariant visible(text)
+      == visible(number) + visible(heading) + speakers[..at].flat_map(each => visible(each))
+
+    text += hanging(margin, name)
+  }
+
   if speakers.is_empty() { text += hanging(margin, "(nobody speaks)") }
   text
 }
 
 // Wraps `text` to the right of `prefix`.
 fn hanging(prefix: Str, text: Str) -> Text {
+  claim visible(result) == visible(prefix) + visible(text)
+
   rows = wrapping.wrap(text, layout.page_width - prefix.size)
+  proof padding_is_invisible(prefix.size)
+  proof joined_rows_show(rows, "\n".bytes + " ".repeat(prefix.size))
+  proof ink_shows(text)
   prefix + rows.join("\n" + " ".repeat(prefix.size)) + "\n"
 }
 
