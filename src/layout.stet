@@ -1,8 +1,8 @@
 // Sets each line of the screenplay in its column, as rows that are ready to go on pages.
 import unicode
-import ./script { Line }
+import ./script { Line, is_unbroken }
 import ./shapes { Kind }
-import ./wrapping { ink, words, words_in_column }
+import ./wrapping { words, words_in_column }
 
 // Six inches of 12-point Courier.
 pub const page_width = 60
@@ -25,12 +25,16 @@ pub table column(kind: Kind) -> Column {
   :dialogue                          => Column { indent: 10, width: 35 }
 }
 
-pub spec fn spoken_in_lines(lines: [Line]) -> [u8] {
-  lines.flat_map(line => if line.kind == :dialogue { ink(line.text) } else { [] })
+pub spec fn spoken_in_lines(lines: [Line]) -> [[u8]] {
+  lines.flat_map(line => if_spoken(line.kind, words_in_column(line.text, 35)))
 }
 
-pub spec fn spoken_in_rows(rows: [Row]) -> [u8] {
-  rows.flat_map(row => if row.kind == :dialogue { ink(row.text) } else { [] })
+pub spec fn spoken_in_rows(rows: [Row]) -> [[u8]] {
+  rows.flat_map(row => if_spoken(row.kind, words(row.text)))
+}
+
+spec fn if_spoken(kind: Kind, texts: [[u8]]) -> [[u8]] {
+  if kind == :dialogue { texts } else { [] }
 }
 
 // A word, with the kind of line that it's in and the name that it's spoken under.
@@ -50,12 +54,24 @@ spec fn as_words(kind: Kind, speaker: Str?, texts: [[u8]]) -> [Word] {
   texts.map(text => Word { kind, speaker, text })
 }
 
+// Dialogue starts at column 10, and nothing else does, unless it's a transition that reaches there.
+pub spec fn is_in_column(row: Row) -> Bool {
+  row.text.size > 0
+    and row.text[0] != ' '
+    and (row.kind == :transition or (row.kind == :dialogue) == (row.indent == 10))
+}
+
 pub fn lay_out(lines: [Line]) -> List<Row> {
   // Every word of every kind of line is in the rows once, in order.
   claim words_in_rows(result) == words_in_lines(lines)
 
   // Everything that's spoken is in the rows once, in order.
   claim spoken_in_rows(result) == spoken_in_lines(lines)
+
+  claim every row in result { is_in_column(row) }
+  claim if every line in lines { is_unbroken(line.text, line.speaker) } {
+    every row in result { is_unbroken(row.text, row.speaker) }
+  }
 
   var rows = List<Row>()
   for line in lines { rows.append(rows_of(line)) }
@@ -66,16 +82,18 @@ pub fn lay_out(lines: [Line]) -> List<Row> {
 fn rows_of(line: Line) -> List<Row> {
   claim words_in_rows(result)
     == as_words(line.kind, line.speaker, words_in_column(line.text, column(line.kind).width))
-  claim spoken_in_rows(result) == if line.kind == :dialogue { ink(line.text) } else { [] }
+  claim spoken_in_rows(result) == if_spoken(line.kind, words_in_column(line.text, 35))
   claim every row in result { row.kind == line.kind and row.speaker == line.speaker }
+  claim every row in result {
+    is_in_column(row) and (line.text.has('\n') or not row.text.has('\n'))
+  }
 
   var rows = List<Row>()
   texts = wrapping.wrap(line.text, column(line.kind).width)
   for at, text in texts {
     invariant words_in_rows(rows)
       == as_words(line.kind, line.speaker, texts[..at].flat_map(row => words(row)))
-    invariant spoken_in_rows(rows)
-      == if line.kind == :dialogue { texts[..at].flat_map(row => ink(row)) } else { [] }
+    invariant spoken_in_rows(rows) == if_spoken(line.kind, texts[..at].flat_map(row => words(row)))
 
     rows.push(Row {
       kind: line.kind,

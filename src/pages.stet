@@ -47,11 +47,12 @@ spec fn only_labels_fit(rows: [Row], room: Int) -> Bool {
 spec fn rows_on(pages: [Page]) -> [Row] { pages.flat_map(page => page.rows) }
 
 // Whether `rows` are the name of `speaker`, as it's repeated above the rest of a speech.
-spec fn repeats(rows: [Text], speaker: Str?, height: Int) -> Bool {
+pub spec fn repeats(rows: [Text], speaker: Str?, height: Int) -> Bool {
   opaque
   name = speaker else return rows.is_empty()
   says_so = name.upper_ascii().replace("’", "'").contains("CONT'D)")
   in_full = words_in_column(if says_so { name.bytes } else { name.bytes + " (CONT'D)" }, 38)
+  if not name.has('\n') and any row in rows { row.has('\n') } { return false }
   rows.flat_map(row => words(row)) == in_full
     or (in_full.size > height / 2 and rows.size == 1 and is_cut_short(rows[0], name))
 }

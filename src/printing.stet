@@ -4,8 +4,8 @@ part proofs/printing
 import ./layout { Row }
 import ./pages { Footer, Height, Page }
 import ./scenes { Breakdown, Scene }
-import ./script { Line }
-import ./wrapping
+import ./script { Line, is_unbroken }
+import ./wrapping { words }
 
 // A form feed makes a printer start a new sheet.
 const new_sheet = "\u{c}"
@@ -83,9 +83,48 @@ spec fn entry(heading: [u8], speakers: [Str]) -> [u8] {
     }
 }
 
+// The words that a reader finds in the dialogue column of some printed text.
+spec fn read_aloud(text: [u8]) -> [[u8]] { text.parts('\n').flat_map(line => spoken_on(line)) }
+
+spec fn spoken_on(line: [u8]) -> [[u8]] {
+  opaque
+  if line.skip(0, " ") == 10 { words(line) } else { [] }
+}
+
+// A transition ends at the right margin, so one that's 50 columns wide starts where dialogue does.
+spec fn passes_for_dialogue(row: Row) -> Bool { row.kind == :transition and row.indent == 10 }
+
+spec fn has_lookalike(lines: [Line], height: Height) -> Bool {
+  lines.size <= 1 << 48
+    and typeset(lines, height) returns _
+    and any row in typeset(lines, height).flat_map(page => page.rows) { passes_for_dialogue(row) }
+}
+
 // Returns the pages and then the list of speakers, or `only` one of them.
 pub fn screenplay(text: Str, height: Height, only: Part?) -> Text {
+  spec typed = script.parse(text)
+
+  // Every spoken word is printed once, in order, and nothing else is printed as dialogue.
+  claim if only == :pages and not has_lookalike(typed, height) {
+    read_aloud(result) == layout.spoken_in_lines(typed)
+  }
+
+  claim if typed.is_empty() {
+    result.is_empty()
+  } else {
+    match only {
+      some(:pages) => result == text_of(sheets(typeset(typed, height)))
+      some(:speakers) => visible(result) == listing(scenes.break_down(typed))
+      none => {
+        front = text_of(sheets(typeset(typed, height))) + "\u{c}\n"
+        front.is_prefix_of(result)
+          and visible(result[front.size..]) == listing(scenes.break_down(typed))
+      }
+    }
+  }
+
   lines = script.parse(text)
+  proof blank_text_is_silent()
   if lines.is_empty() { return "" }
   match only {
     some(:pages) => script_pages(lines, height)
@@ -96,6 +135,10 @@ pub fn screenplay(text: Str, height: Height, only: Part?) -> Text {
 
 fn script_pages(lines: [Line], height: Height) -> Text {
   claim result == text_of(sheets(typeset(lines, height)))
+  claim if (every line in lines { is_unbroken(line.text, line.speaker) })
+      and not has_lookalike(lines, height) {
+    read_aloud(result) == layout.spoken_in_lines(lines)
+  }
 
   var output = ""
   all = typeset(lines, height)
@@ -106,10 +149,19 @@ fn script_pages(lines: [Line], height: Height) -> Text {
     output += page_text(page, number: index + 1)
   }
 
+  prove all[..all.size] == all
+  prove if every row in all.flat_map(page => page.rows) { reads_true(row) } {
+    read_aloud(output) == layout.spoken_in_lines(lines)
+  } by {
+    sheets_read_back(all, height)
+  }
+
   output
 }
 
 fn typeset(lines: [Line], height: Height) -> List<Page> {
+  claim result == pages.paginate(layout.lay_out(lines), height)
+
   // Every word is on the pages once, in order, with its own kind and speaker.
   claim layout.words_in_rows(result.flat_map(page => page.rows)) == layout.words_in_lines(lines)
 

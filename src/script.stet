@@ -9,6 +9,11 @@ pub data Line {
   speaker: Str?,    // for dialogue or a direction, the name at the top of its speech
 }
 
+// A line break in either would print text outside its column.
+pub spec fn is_unbroken(text: Str, speaker: Str?) -> Bool {
+  not text.has('\n') and if speaker is some(name) { not name.has('\n') }
+}
+
 // Whether a line belongs below a speaker's name. Here and below, a blank line's kind is none.
 fn is_speech(kind: Kind?) -> Bool { kind == :dialogue or kind == :direction }
 
@@ -26,6 +31,8 @@ pub fn parse(text: Str) -> List<Line> {
   claim every i, at in not_blank(as_typed, as_typed.size) {
     result[i].text == as_typed[at].text and result[i].kind == classified[at]
   }
+
+  claim every line in result { is_unbroken(line.text, line.speaker) }
 
   // Dialogue and directions belong to the nearest name above, if there's only speech in between.
   claim every i in 0..result.size {

@@ -57,6 +57,8 @@ pub fn read_line(line: Str) -> TypedLine {
     }
   }
 
+  claim line.has('\n') or not result.text.has('\n')
+
   // A line with something to see is never taken for a blank one.
   claim if result.shape == :blank { not shows(typed) }
 

@@ -48,6 +48,8 @@ pub fn wrap(text: Str, width: Int) -> List<Str> {
   // No words are run together, and none that fits is cut in two.
   claim result.flat_map(row => words(row)) == words_in_column(text, width)
 
+  claim text.has('\n') or every row in result { not row.has('\n') }
+
   // Each row begins with a word.
   claim every row in result { row.size > 0 and row[0] != ' ' }
   claim result.size <= words_in_column(text, width).size
@@ -55,6 +57,7 @@ pub fn wrap(text: Str, width: Int) -> List<Str> {
   var rows = List<Str>(), rest = skip_spaces(text)
   while not rest.is_empty() {
     invariant every row in rows { row.size > 0 and row[0] != ' ' }
+    invariant text.has('\n') or (not rest.has('\n') and every row in rows { not row.has('\n') })
     invariant rest.is_empty() or rest[0] != ' '
     invariant rows.flat_map(row => words(row)) + words_in_column(rest, width)
       == words_in_column(text, width)
@@ -66,7 +69,8 @@ pub fn wrap(text: Str, width: Int) -> List<Str> {
     end = row_end(rest, word.size, width, used: unicode.display_width(word[start..]))
     prove pieces_of(word, width) == pieces
     proof rows_have_the_words(rest, word.size, end, pieces, width)
-    proof pieces_begin_without_space(pieces)
+    proof pieces_lack(pieces, ' ')
+    proof pieces_lack(pieces, '\n')
     prove rest[start] == pieces[pieces.size - 1][0]
     spec before = rows
     rows.extend(pieces[..pieces.size - 1])
@@ -85,6 +89,7 @@ pub fn wrap(text: Str, width: Int) -> List<Str> {
 }
 
 fn skip_spaces(text: Str) -> Str {
+  claim text.has('\n') or not result.has('\n')
   claim words(result) == words(text) and (result.is_empty() or result[0] != ' ')
 
   proof leading_spaces_add_no_words(text, text.skip(0, " "))

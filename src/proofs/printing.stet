@@ -24,3 +24,144 @@ proof fn joined_rows_show(rows: [[u8]], gap: [u8]) {
     ink_shows(last)
   }
 }
+
+// Whether a reader can tell from its printed line if `row` is dialogue.
+spec fn reads_true(row: Row) -> Bool {
+  layout.is_in_column(row) and not passes_for_dialogue(row) and is_unbroken(row.text, row.speaker)
+}
+
+// Whether `lines` have no breaks in them, and have just `spoken` in the dialogue column.
+spec fn say(lines: [[u8]], spoken: [[u8]]) -> Bool {
+  (every line in lines { not line.has('\n') }) and lines.flat_map(line => spoken_on(line)) == spoken
+}
+
+proof fn blank_text_is_silent() {
+  claim spoken_on([]).size == 0 and read_aloud([]).size == 0
+
+  parts_one([], '\n')
+}
+
+proof fn text_has_its_lines(lines: [[u8]], rest: [u8]) {
+  require every line in lines { not line.has('\n') }
+  claim (text_of(lines) + rest).parts('\n') == lines + rest.parts('\n')
+  decreases lines.size
+
+  if lines.last() is some(last) {
+    front = lines[..lines.size - 1]
+    text_has_its_lines(front, last + ['\n'] + rest)
+    parts_join(last, '\n', rest)
+    prove text_of(lines) + rest == text_of(front) + (last + ['\n'] + rest)
+    prove lines == front + [last]
+  } else {
+    prove text_of(lines) + rest == rest
+  }
+}
+
+proof fn far_right_is_silent(indent: Int, text: [u8]) {
+  require indent > 10, not text.has('\n')
+  claim say([at_column(indent, text)], [])
+
+  line = at_column(indent, text)
+  prove line[10] == ' '
+  prove spoken_on(line).size == 0
+}
+
+proof fn row_reads_back(row: Row) {
+  require reads_true(row)
+  claim say(
+    [at_column(row.indent, row.text)],
+    if row.kind == :dialogue { words(row.text) } else { [] },
+  )
+
+  line = at_column(row.indent, row.text)
+  indent = max(row.indent, 0)
+  prove line[indent..] == row.text and line[indent] != ' '
+  prove every at in 0..indent { line[at] == ' ' }
+  prove line.skip(0, " ") == indent
+  wrapping.leading_spaces_add_no_words(line, indent)
+}
+
+proof fn rows_read_back(rows: [Row]) {
+  require every row in rows { reads_true(row) }
+  claim say(row_lines(rows), layout.spoken_in_rows(rows))
+  decreases rows.size
+
+  if rows.last() is some(last) {
+    rows_read_back(rows[..rows.size - 1])
+    row_reads_back(last)
+    blank_text_is_silent()
+  }
+}
+
+proof fn names_are_silent(names: [Text]) {
+  require every name in names { not name.has('\n') }
+  claim say(names.map(name => at_column(22, name)), [])
+  decreases names.size
+
+  if names.last() is some(last) {
+    names_are_silent(names[..names.size - 1])
+    far_right_is_silent(22, last)
+    prove names.map(name => at_column(22, name))
+      == names[..names.size - 1].map(name => at_column(22, name)) + [at_column(22, last)]
+  }
+}
+
+proof fn page_reads_back(page: Page, height: Int) {
+  require page.rows.size > 0, every row in page.rows { reads_true(row) }
+  require pages.repeats(page.repeated_name, page.rows[0].speaker, height)
+  claim say(script_on(page), layout.spoken_in_rows(page.rows))
+
+  prove reads_true(page.rows[0])
+
+  names_are_silent(page.repeated_name)
+  rows_read_back(page.rows)
+  if page.footer is some(footer) {
+    far_right_is_silent(if footer == :more { 22 } else { 60 - footer.text.size }, footer.text)
+  }
+}
+
+proof fn header_is_silent(number: Int) {
+  require 0 < number <= 1 << 48
+  claim say([(signed_decimal(number) + ['.']).pad_start(60, ' ')], [])
+  claim say([[]], []) and say(["\u{c}".bytes], [])
+
+  text = signed_decimal(number) + ['.']
+  prove text.char_count() <= 21
+  far_right_is_silent(60 - text.char_count(), text)
+  blank_text_is_silent()
+  prove spoken_on("\u{c}".bytes).size == 0
+}
+
+proof fn sheets_say(all: [Page], height: Int) {
+  require all.size <= 1 << 48
+  require every row in all.flat_map(page => page.rows) { reads_true(row) }
+  require every page in all {
+    page.rows.size > 0 and pages.repeats(page.repeated_name, page.rows[0].speaker, height)
+  }
+
+  claim say(sheets(all), layout.spoken_in_rows(all.flat_map(page => page.rows)))
+  decreases all.size
+
+  if all.last() is some(last) {
+    front = all[..all.size - 1]
+    prove all.flat_map(page => page.rows) == front.flat_map(page => page.rows) + last.rows
+    sheets_say(front, height)
+    page_reads_back(last, height)
+    header_is_silent(all.size)
+  }
+}
+
+proof fn sheets_read_back(all: [Page], height: Int) {
+  require all.size <= 1 << 48
+  require every row in all.flat_map(page => page.rows) { reads_true(row) }
+  require every page in all {
+    page.rows.size > 0 and pages.repeats(page.repeated_name, page.rows[0].speaker, height)
+  }
+
+  claim read_aloud(text_of(sheets(all))) == layout.spoken_in_rows(all.flat_map(page => page.rows))
+
+  sheets_say(all, height)
+  text_has_its_lines(sheets(all), [])
+  blank_text_is_silent()
+  prove text_of(sheets(all)) + [] == text_of(sheets(all))
+}

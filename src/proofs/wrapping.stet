@@ -176,12 +176,11 @@ proof fn same_words_have_same_ink(rows: [[u8]], text: [u8], width: Int) {
   ink_is_in_words(text)
 }
 
-proof fn pieces_begin_without_space(pieces: [[u8]]) {
-  require not pieces.flat_map(piece => piece).has(' ')
-  claim every piece in pieces { not piece.has(' ') }
+proof fn pieces_lack(pieces: [[u8]], byte: u8) {
+  claim pieces.flat_map(piece => piece).has(byte) or every piece in pieces { not piece.has(byte) }
   decreases pieces.size
 
-  if pieces.size > 0 { pieces_begin_without_space(pieces[..pieces.size - 1]) }
+  if pieces.size > 0 { pieces_lack(pieces[..pieces.size - 1], byte) }
 }
 
 proof fn no_more_rows_than_words(rows: [[u8]]) {
