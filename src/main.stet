@@ -18,6 +18,13 @@ data Options {
 Options is cli.Cli { file as "FILE", only as "--only" }
 
 fn main() -> u8 {
+  // What's formatted is the decoded input, and all of it is printed unless the tool says otherwise.
+  claim before printing.screenplay(text, _, _) {
+    any decoding.decode(_) returned decoded { text == decoded }
+  }
+
+  claim every printing.screenplay(_, _, _) returned output { result != 0 or io.printed() == output }
+
   options = cli.read<Options>("screenplay") catch e { return cli.report(e) }
   input = io.reader_or_stdin(options.file?.path()).read_all() catch e {
     return io.report(2, "screenplay: {e}")
