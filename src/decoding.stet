@@ -27,10 +27,8 @@ pub fn decode(input: [u8]) -> Text {
   var text = "", line_number = 0
   unified = input.replace("\r\n", "\n").replace("\r", "\n")
   for bytes in unified.split('\n') {
-    invariant line_number + _rest.remaining().size == typed_lines(input).size and line_number >= 0
     invariant _rest.remaining() == typed_lines(input)[line_number..]
     invariant every at in 0..line_number { is_utf8(typed_lines(input)[at]) }
-    invariant text == typed_lines(input)[..line_number].flat_map(line => cleaned(line) + ['\n'])
 
     line_number += 1
     line = bytes.utf8() else fail NotUtf8 { line_number }

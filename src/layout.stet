@@ -68,6 +68,7 @@ pub fn lay_out(lines: [Line]) -> List<Row> {
   // Everything that's spoken is in the rows once, in order.
   claim spoken_in_rows(result) == spoken_in_lines(lines)
 
+  // Dialogue can be told by its column, and each row is a single line.
   claim every row in result { is_in_column(row) }
   claim if every line in lines { is_unbroken(line.text, line.speaker) } {
     every row in result { is_unbroken(row.text, row.speaker) }

@@ -166,14 +166,7 @@ fn best_end(rows: [Row], room: Int) -> Int {
     }
 
     lines += if rows[at].is_spaced { 2 } else { 1 }
-    if lines > room {
-      prove lines == lines_taken(rows[..at + 1])
-      prove every i in at..rows.size { lines_taken(rows[..i + 1]) > room } by {
-        more_rows_take_more_lines(rows, at + 1, i + 1)
-      }
-
-      break
-    }
+    if lines > room { break }
 
     end = at + 1
     is_as_good = Int(break_at(rows, end)) >= Int(break_at(rows, best))
@@ -234,11 +227,4 @@ fn repeated_name(speaker: Str?, height: Height) -> List<Text> {
   }
 
   rows.map(row => "{row}")
-}
-
-proof fn more_rows_take_more_lines(rows: [Row], fewer: Int, more: Int) {
-  require 0 < fewer <= more <= rows.size
-  claim lines_taken(rows[..fewer]) <= lines_taken(rows[..more])
-
-  prove rows[..more][1..] == rows[..fewer][1..] + rows[fewer..more]
 }

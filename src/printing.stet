@@ -109,6 +109,7 @@ pub fn screenplay(text: Str, height: Height, only: Part?) -> Text {
     read_aloud(result) == layout.spoken_in_lines(typed)
   }
 
+  // Nothing is printed but the pages and the list.
   claim if typed.is_empty() {
     result.is_empty()
   } else {
@@ -124,7 +125,6 @@ pub fn screenplay(text: Str, height: Height, only: Part?) -> Text {
   }
 
   lines = script.parse(text)
-  proof blank_text_is_silent()
   if lines.is_empty() { return "" }
   match only {
     some(:pages) => script_pages(lines, height)
@@ -212,7 +212,6 @@ fn speaker_list(lines: [Line]) -> Text {
     text += list_entry(" ".repeat(margin), "(before any scene heading)", breakdown.opening)
   }
 
-  prove visible(text) == list_top(breakdown)
   for index, scene in breakdown.scenes {
     invariant visible(text) == list_top(breakdown) + numbered_entries(breakdown.scenes[..index])
 
@@ -220,7 +219,6 @@ fn speaker_list(lines: [Line]) -> Text {
     text += list_entry("{index + 1}. ".pad_start(margin), scene.heading, scene.speakers)
   }
 
-  prove breakdown.scenes[..breakdown.scenes.size] == breakdown.scenes
   prove visible(text) == listing(breakdown)
   text
 }

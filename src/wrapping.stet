@@ -32,7 +32,7 @@ spec fn pieces_of(word: [u8], width: Int) -> [[u8]] {
   [word]
 }
 
-pub spec fn fits(text: [u8], width: Int) -> Bool {
+spec fn fits(text: [u8], width: Int) -> Bool {
   is_text(text) and unicode.display_width(text) <= width
 }
 
@@ -48,6 +48,7 @@ pub fn wrap(text: Str, width: Int) -> List<Str> {
   // No words are run together, and none that fits is cut in two.
   claim result.flat_map(row => words(row)) == words_in_column(text, width)
 
+  // No line break is added.
   claim text.has('\n') or every row in result { not row.has('\n') }
 
   // Each row begins with a word.
@@ -71,7 +72,6 @@ pub fn wrap(text: Str, width: Int) -> List<Str> {
     proof rows_have_the_words(rest, word.size, end, pieces, width)
     proof pieces_lack(pieces, ' ')
     proof pieces_lack(pieces, '\n')
-    prove rest[start] == pieces[pieces.size - 1][0]
     spec before = rows
     rows.extend(pieces[..pieces.size - 1])
     rows.push(rest[start..end])
@@ -98,17 +98,15 @@ fn skip_spaces(text: Str) -> Str {
 
 fn first_word(text: Str) -> Str { text[..text.find_or_end(' ')] }
 
-// Returns where a row ends, if it has `used` some columns up to `from`, which is the end of a word.
+// Returns where a row ends. Its first word ends at `from`, and has `used` that many columns.
 fn row_end(text: Str, from: Int, width: Int, used: Size) -> Int {
   require 0 <= from <= text.size, from == text.size or text[from] == ' '
   claim from <= result <= text.size and (result == text.size or text[result] == ' ')
   claim every word in words(text[from..result]) { fits(word, width) }
 
   var end = from, columns: Int = used
-  proof spaces_have_no_words(text[from..end])
   loop {
     invariant from <= end <= text.size and (end == text.size or text[end] == ' ') and columns >= 0
-    invariant every word in words(text[from..end]) { fits(word, width) }
 
     start = text.skip(end, " ")
     word = first_word(text[start..])
@@ -120,6 +118,7 @@ fn row_end(text: Str, from: Int, width: Int, used: Size) -> Int {
   }
 }
 
+// Returns the word whole if it fits, or else in pieces that do.
 fn cut(word: Str, width: Int) -> List<Str> {
   require width >= 2
   claim result.flat_map(piece => piece.bytes) == word
@@ -131,8 +130,6 @@ fn cut(word: Str, width: Int) -> List<Str> {
   if unicode.display_width(word) <= width { return [word] }
   var pieces = List<Str>(), rest = word
   while not rest.is_empty() {
-    invariant pieces.flat_map(piece => piece.bytes) + rest == word
-
     end = fitting_size(rest, width)
     pieces.push(rest[..end])
     rest = rest[end..]

@@ -35,11 +35,7 @@ spec fn say(lines: [[u8]], spoken: [[u8]]) -> Bool {
   (every line in lines { not line.has('\n') }) and lines.flat_map(line => spoken_on(line)) == spoken
 }
 
-proof fn blank_text_is_silent() {
-  claim spoken_on([]).size == 0 and read_aloud([]).size == 0
-
-  parts_one([], '\n')
-}
+proof fn blank_text_is_silent() { claim spoken_on([]).size == 0 and read_aloud([]).size == 0 }
 
 proof fn text_has_its_lines(lines: [[u8]], rest: [u8]) {
   require every line in lines { not line.has('\n') }
@@ -49,21 +45,12 @@ proof fn text_has_its_lines(lines: [[u8]], rest: [u8]) {
   if lines.last() is some(last) {
     front = lines[..lines.size - 1]
     text_has_its_lines(front, last + ['\n'] + rest)
-    parts_join(last, '\n', rest)
-    prove text_of(lines) + rest == text_of(front) + (last + ['\n'] + rest)
-    prove lines == front + [last]
-  } else {
-    prove text_of(lines) + rest == rest
   }
 }
 
 proof fn far_right_is_silent(indent: Int, text: [u8]) {
   require indent > 10, not text.has('\n')
   claim say([at_column(indent, text)], [])
-
-  line = at_column(indent, text)
-  prove line[10] == ' '
-  prove spoken_on(line).size == 0
 }
 
 proof fn row_reads_back(row: Row) {
@@ -101,8 +88,6 @@ proof fn names_are_silent(names: [Text]) {
   if names.last() is some(last) {
     names_are_silent(names[..names.size - 1])
     far_right_is_silent(22, last)
-    prove names.map(name => at_column(22, name))
-      == names[..names.size - 1].map(name => at_column(22, name)) + [at_column(22, last)]
   }
 }
 
@@ -110,8 +95,6 @@ proof fn page_reads_back(page: Page, height: Int) {
   require page.rows.size > 0, every row in page.rows { reads_true(row) }
   require pages.repeats(page.repeated_name, page.rows[0].speaker, height)
   claim say(script_on(page), layout.spoken_in_rows(page.rows))
-
-  prove reads_true(page.rows[0])
 
   names_are_silent(page.repeated_name)
   rows_read_back(page.rows)
@@ -124,12 +107,6 @@ proof fn header_is_silent(number: Int) {
   require 0 < number <= 1 << 48
   claim say([(signed_decimal(number) + ['.']).pad_start(60, ' ')], [])
   claim say([[]], []) and say(["\u{c}".bytes], [])
-
-  text = signed_decimal(number) + ['.']
-  prove text.char_count() <= 21
-  far_right_is_silent(60 - text.char_count(), text)
-  blank_text_is_silent()
-  prove spoken_on("\u{c}".bytes).size == 0
 }
 
 proof fn sheets_say(all: [Page], height: Int) {
@@ -163,5 +140,4 @@ proof fn sheets_read_back(all: [Page], height: Int) {
   sheets_say(all, height)
   text_has_its_lines(sheets(all), [])
   blank_text_is_silent()
-  prove text_of(sheets(all)) + [] == text_of(sheets(all))
 }

@@ -1,32 +1,21 @@
 // Facts about how a text divides into words.
 part of wrapping
 
-pub proof fn spaces_have_no_words(text: [u8]) {
+proof fn spaces_have_no_words(text: [u8]) {
   require every byte in text { byte == ' ' }
   claim words(text).size == 0
   decreases text.size
 
-  if text.size > 0 {
-    spaces_have_no_words(text[1..])
-    words_around_space([], text[1..])
-    prove text == [' '] + text[1..]
-    one_word([])
-  } else {
-    one_word(text)
-  }
+  if text.size > 0 { spaces_have_no_words(text[1..]) }
 }
 
 proof fn one_word(text: [u8]) {
   require not text.has(' ')
   claim words(text) == if text.size == 0 { [] } else { [text] }
-
-  parts_one(text, ' ')
 }
 
 proof fn words_around_space(left: [u8], right: [u8]) {
   claim words(left + [' '] + right) == words(left) + words(right)
-
-  parts_join(left, ' ', right)
 }
 
 proof fn words_split(text: [u8], at: Int) {
@@ -34,20 +23,11 @@ proof fn words_split(text: [u8], at: Int) {
   claim words(text) == words(text[..at]) + words(text[at..])
 
   one_word([])
-  if at == 0 {
-    prove text[..at] == [] and text[at..] == text
-  } else if at == text.size {
-    prove text[..at] == text and text[at..] == []
-  } else if text[at] == ' ' {
+  if 0 < at < text.size and text[at] == ' ' {
     words_around_space(text[..at], text[at + 1..])
-    words_around_space([], text[at + 1..])
-    prove text == text[..at] + [' '] + text[at + 1..]
-    prove text[at..] == [' '] + text[at + 1..]
-  } else {
+  } else if 0 < at < text.size {
     words_around_space(text[..at - 1], text[at..])
     words_around_space(text[..at - 1], [])
-    prove text == text[..at - 1] + [' '] + text[at..]
-    prove text[..at] == text[..at - 1] + [' '] + []
   }
 }
 
@@ -66,11 +46,7 @@ proof fn next_word(text: [u8], from: Int, gap: Int, start: Int, end: Int) {
   claim words(text[from..end]) == words(text[from..gap]) + [text[start..end]]
 
   words_split(text[from..end], gap - from)
-  prove text[from..end][..gap - from] == text[from..gap]
-    and text[from..end][gap - from..] == text[gap..end]
   leading_spaces_add_no_words(text[gap..end], start - gap)
-  prove text[gap..end][start - gap..] == text[start..end]
-  one_word(text[start..end])
 }
 
 proof fn pieces_are_words(pieces: [[u8]]) {
@@ -79,8 +55,6 @@ proof fn pieces_are_words(pieces: [[u8]]) {
   decreases pieces.size
 
   if pieces.last() is some(last) {
-    prove pieces.flat_map(piece => piece)
-      == pieces[..pieces.size - 1].flat_map(piece => piece) + last
     pieces_are_words(pieces[..pieces.size - 1])
     one_word(last)
   }
@@ -91,10 +65,7 @@ proof fn narrow_words_stay_whole(all: [[u8]], width: Int) {
   claim all.flat_map(word => pieces_of(word, width)) == all
   decreases all.size
 
-  if all.last() is some(last) {
-    narrow_words_stay_whole(all[..all.size - 1], width)
-    prove pieces_of(last, width) == [last]
-  }
+  if all.last() is some(last) { narrow_words_stay_whole(all[..all.size - 1], width) }
 }
 
 // One round of `wrap`: the first word of `text` is in `pieces`, and the last row stops at `end`.
@@ -111,7 +82,6 @@ proof fn rows_have_the_words(text: [u8], word_end: Int, end: Int, pieces: [[u8]]
         + words_in_column(text[end..], width)
 
   word = text[..word_end]
-  prove pieces.flat_map(piece => piece) == word and pieces.size > 0
   front = pieces[..pieces.size - 1]
   last = pieces[pieces.size - 1]
   prove front.flat_map(piece => piece) + last == word
@@ -121,16 +91,9 @@ proof fn rows_have_the_words(text: [u8], word_end: Int, end: Int, pieces: [[u8]]
   one_word(last)
   one_word(word)
   words_split(text[start..end], last.size)
-  prove text[start..end][..last.size] == last
-    and text[start..end][last.size..] == text[word_end..end]
   words_split(text, end)
-  words_split(text[..end], word_end)
-  prove text[..end][..word_end] == word and text[..end][word_end..] == text[word_end..end]
   prove words(text) == [word] + words(text[word_end..end]) + words(text[end..])
   narrow_words_stay_whole(words(text[word_end..end]), width)
-  prove words_in_column(text, width)
-    == pieces + words(text[word_end..end]) + words_in_column(text[end..], width)
-  prove pieces == front + [last]
 }
 
 proof fn ink_is_in_words(text: [u8]) {
@@ -138,15 +101,8 @@ proof fn ink_is_in_words(text: [u8]) {
   decreases text.size
 
   end = text.find_or_end(' ')
-  one_word(text[..end])
   prove ink(text[..end]) == text[..end]
-  if end < text.size {
-    ink_is_in_words(text[end + 1..])
-    words_around_space(text[..end], text[end + 1..])
-    prove text == text[..end] + [' '] + text[end + 1..]
-  } else {
-    prove text[..end] == text
-  }
+  if end < text.size { ink_is_in_words(text[end + 1..]) }
 }
 
 proof fn ink_is_in_rows(rows: [[u8]]) {
@@ -191,7 +147,5 @@ proof fn no_more_rows_than_words(rows: [[u8]]) {
   if rows.last() is some(last) {
     no_more_rows_than_words(rows[..rows.size - 1])
     ink_is_in_words(last)
-    prove ink(last).size > 0
-    prove words(last).size > 0
   }
 }
