@@ -113,6 +113,9 @@ table Scrap  | text: Str {
   capitals   | "AAAAAAAAAAAAAAAAAAAAAAAAAAAAAAAAAAAAAAAAAAAAAAAAAAAAAAAAAAAAAAAAAAAAAA"
   wide       | "你好世界你好世界👩‍👩‍👧"
   accent     | "\u{301}"
+  joiner     | "\u{200d}"
+  emoji      | "❤\u{fe0f}"
+  word       | " word"
 }
 
 test "any jumble stays within the page" (scraps: List<Scrap>, tail: Text, height: PageHeight) {
@@ -122,4 +125,12 @@ test "any jumble stays within the page" (scraps: List<Scrap>, tail: Text, height
 
   printed = screenplay(text, height, :pages)
   for page in printed.split('\u{c}') { expect page.lines().size <= 3 + height }
+}
+
+// The claim about the dialogue column leaves this case out.
+test "a transition that starts in the dialogue column doesn't disturb the speech" {
+  transition = "X".repeat(50)
+  printed = screenplay("ANN\nHello.\n\n>{transition}", 55, :pages)
+  expect printed.lines()[3..].map(line => (indent_of(line), "{line.trim()}"))
+    == [(22, "ANN"), (10, "Hello."), (0, ""), (10, transition)]
 }
