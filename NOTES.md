@@ -20,7 +20,7 @@
 - A name in an alphabet without capitals needs `@`.
 - A mark that's alone or doubled is just text (`!`, `!!!`, `...and`), and so is the dot in `. . .` and `.45`. To force a heading that begins with a digit, write `. 1984`.
 - Forced dialogue that doesn't follow a speech is printed with no name, and so gets no `(MORE)`.
-- A word that's wider than its column is cut, with no hyphen.
+- A row may end at any ordinary space, but not at a no-break space. A word that's wider than its column is cut, with no hyphen.
 - Where it can, a page ends early so as not to part a direction from its dialogue, leave one row of a paragraph alone, or start the next page with a transition.
 - A repeated name that would take over half the page is cut short. One that already says `(CONT'D)` doesn't get another.
 - Transitions go on the right, apart from `FADE IN`.
