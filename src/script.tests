@@ -14,6 +14,16 @@ test "capitals are action when it doesn't" {
   expect kinds_of("The sign says\nKEEP OUT\nin red.") == "action action action"
 }
 
+test "an acronym doesn't make a speaker of action in an alphabet without capitals" {
+  action = each("一名FBI探员走进房间。", "סוכן FBI נכנס לחדר.")
+  expect kinds_of("{action}\n{action}") == "action action"
+}
+
+test "a name may have the letters that writers keep among capitals" {
+  name = each("POLICIAL Nº 1", "Mª JOSÉ", "FRAU WEIß", "KAʻIULANI")
+  expect kinds_of("{name}\nHello.") == "speaker dialogue"
+}
+
 test "a speech lasts until a blank line or a mark" {
   expect kinds_of("ANN\nNO!\nINT. means inside.\nCUT TO:") == "speaker dialogue dialogue dialogue"
   expect kinds_of("ANN\nNo.\n\nShe goes.") == "speaker dialogue action"
