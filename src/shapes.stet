@@ -35,7 +35,13 @@ spec fn shows(text: Str) -> Bool {
 
 spec fn has_only_capitals(text: Str) -> Bool {
   (any char in text.chars { unicode.is_upper(char) })
-    and every char in text.chars { not unicode.is_lower(char) }
+    and every char in text.chars { goes_with_capitals(char) }
+}
+
+// Small letters don't, and nor do those of an alphabet that has no capitals. But writers keep
+// three of them, as in "Nº 1", "Mª JOSÉ" and "WEIß".
+spec fn goes_with_capitals(char: Char) -> Bool {
+  char is 'º' | 'ª' | 'ß' or not (unicode.is_lower(char) or unicode.category(char) == :other_letter)
 }
 
 pub fn read_line(line: Str) -> TypedLine {
@@ -62,8 +68,10 @@ pub fn read_line(line: Str) -> TypedLine {
   // A line with something to see is never taken for a blank one.
   claim if result.shape == :blank { not shows(typed) }
 
-  // Apart from its extensions, a line in capitals has a capital and no small letter.
-  claim if result.shape == :capitals { has_only_capitals(bare_name(typed)) }
+  // Apart from its extensions, a line in capitals has only capitals. No such line is missed.
+  claim if result.shape is :capitals | :plain {
+    (result.shape == :capitals) == has_only_capitals(bare_name(typed))
+  }
 
   text = unicode.trim(line)
   if forced_kind(text) is some(kind) {
@@ -118,8 +126,8 @@ fn is_in_capitals(text: Str) -> Bool {
   for char in text.chars {
     invariant (has_capital or any next in _rest.chars { unicode.is_upper(next) })
       == any each in text.chars { unicode.is_upper(each) }
-    invariant (every next in _rest.chars { not unicode.is_lower(next) })
-      == every each in text.chars { not unicode.is_lower(each) }
+    invariant (every next in _rest.chars { goes_with_capitals(next) })
+      == every each in text.chars { goes_with_capitals(each) }
 
     if unicode.is_lower(char) { return false }
     if unicode.is_upper(char) { has_capital = true }
