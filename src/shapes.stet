@@ -129,7 +129,8 @@ fn is_in_capitals(text: Str) -> Bool {
     invariant (every next in _rest.chars { goes_with_capitals(next) })
       == every each in text.chars { goes_with_capitals(each) }
 
-    if unicode.is_lower(char) { return false }
+    if char is 'º' | 'ª' | 'ß' { continue }
+    if unicode.is_lower(char) or unicode.category(char) == :other_letter { return false }
     if unicode.is_upper(char) { has_capital = true }
   }
 
