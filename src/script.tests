@@ -52,3 +52,19 @@ test "blank lines go between paragraphs, and not inside them" {
   expect lines.filter(line => line.is_spaced).map(line => line.text)
     == ["INT. BARN", "Rain.", "Hail.", "ANN"]
 }
+
+test "a spaced ellipsis is spoken, whatever spaces it has" {
+  ellipsis = each(".\u{a0}.\u{a0}.", ".  .  .")
+  expect kinds_of("ANN\n{ellipsis} and he left.\nFor good.") == "speaker dialogue dialogue"
+}
+
+test "pasted text is read as it looks" {
+  (text, kinds) = each(
+    ("\u{200b}INT. BARN\nRain.", "heading action"),
+    ("EXT\u{a0}ROAD\nRain.", "heading action"),
+    ("CUT\u{a0}TO:\nINT. BARN", "transition heading"),
+    ("\u{200f}@דני\nשלום", "speaker dialogue"),
+    ("ANN (cont'd)\u{200b}\n(softly)\u{200b}\nHello.", "speaker direction dialogue"),
+  )
+  expect kinds_of(text) == kinds
+}
