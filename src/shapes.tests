@@ -48,3 +48,43 @@ expect read_line(". 1984") == TypedLine { shape: :forced(:heading), text: "1984"
 expect read_line("~@ann is me") == TypedLine { shape: :forced(:dialogue), text: "@ann is me" }
 expect bare_name("ANN (V.O.) (CONT'D)") == "ANN"
 expect bare_name("(VOICE)") == "(VOICE)"
+
+table Unseen     | text: Str {
+  zero_width     | "\u{200b}"
+  right_to_left  | "\u{200f}"
+  word_joiner    | "\u{2060}"
+  filler         | "\u{3164}"
+  space          | " "
+  no_break_space | "\u{a0}"
+  narrow_space   | "\u{202f}"
+  wide_space     | "\u{3000}"
+}
+
+fn unseen(run: [Unseen]) -> Text { run.map(each => each.text).join("") }
+
+test "a line's shape doesn't depend on what can't be seen around its words" (
+  front: List<Unseen>,
+  gap: List<Unseen>,
+  back: List<Unseen>,
+) {
+  (line, expected) = each(
+    ("", Shape.blank),
+    ("INT BARN", Shape.like_heading),
+    ("EXT. ROAD", Shape.like_heading),
+    ("INT", Shape.capitals),
+    ("CUT TO:", Shape.like_transition),
+    ("FADE TO BLACK.", Shape.like_transition),
+    ("OLD ANN (V.O.) (cont'd)", Shape.capitals),
+    ("(to Bob)", Shape.parenthesized),
+    ("(beat) No. (beat)", Shape.plain),
+    (". . . and then", Shape.plain),
+    (".45 caliber", Shape.plain),
+    ("!!!", Shape.plain),
+    ("@", Shape.plain),
+    ("@Dr McCoy", Shape.forced(:speaker)),
+    (". 1984", Shape.forced(:heading)),
+    (". ...LATER", Shape.forced(:heading)),
+  )
+  space = unseen(gap) + each(" ", "\u{a0}")
+  expect shape(unseen(front) + line.replace(" ", space) + unseen(back)) == expected
+}
