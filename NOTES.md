@@ -18,6 +18,7 @@
 - A speech lasts until a blank line, or a mark other than `~` and `^`. Inside it, even capitals or `INT.` are dialogue.
 - A speaker needs no blank line after a heading or a transition. Capitals directly below action are action.
 - A name in an alphabet without capitals needs `@`, even if it has a Latin capital too. A line in capitals may have `º`, `ª` and `ß`.
+- Invisible characters around words, and the kind or number of spaces between them, don't change what a line is.
 - A mark that's alone or doubled is just text (`!`, `!!!`, `...and`), and so is the dot in `. . .` and `.45`. To force a heading that begins with a digit, write `. 1984`.
 - Forced dialogue that doesn't follow a speech is printed with no name, and so gets no `(MORE)`.
 - A row may end at any ordinary space, but not at a no-break space. A word that's wider than its column is cut, with no hyphen.

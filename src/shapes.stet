@@ -28,9 +28,15 @@ const opener_ends = ascii_set(". ")
 const fades: List<Text> = ["FADE IN", "FADE OUT", "FADE TO BLACK", "CUT TO BLACK"]
 
 spec fn shows(text: Str) -> Bool {
-  any char in text.chars {
-    not char.is_space() and not unicode.is_default_ignorable(char)
-  }
+  any char in text.chars { is_visible(char) }
+}
+
+spec fn visible_count(text: Str) -> Int {
+  utf8_chars(text).count(code => Char.of(u32.wrap(code)) is some(char) and is_visible(char))
+}
+
+spec fn is_visible(char: Char) -> Bool {
+  not char.is_space() and not unicode.is_default_ignorable(char)
 }
 
 spec fn has_only_capitals(text: Str) -> Bool {
@@ -41,24 +47,29 @@ spec fn has_only_capitals(text: Str) -> Bool {
 // Small letters don't, and nor do those of an alphabet that has no capitals. But writers keep
 // three of them, as in "Nº 1", "Mª JOSÉ" and "WEIß".
 spec fn goes_with_capitals(char: Char) -> Bool {
-  char is 'º' | 'ª' | 'ß' or not (unicode.is_lower(char) or unicode.category(char) == :other_letter)
+  if char is 'º' | 'ª' | 'ß' or unicode.is_default_ignorable(char) { return true }
+  not unicode.is_lower(char) and unicode.category(char) != :other_letter
 }
 
 pub fn read_line(line: Str) -> TypedLine {
   spec typed = unicode.trim(line)
+  spec shown = skip_invisible(typed)
 
-  // Only a mark and the spaces at either end are taken off, and only a mark forces a kind.
+  // Only a mark, what's invisible before it and the spaces at either end are taken off. Only a mark
+  // forces a kind.
   claim if result.shape is :forced(kind) {
-    typed.strip_prefix(kind.mark) is some(rest) and result.text == unicode.trim(rest)
+    shown.strip_prefix(kind.mark) is some(rest) and result.text == unicode.trim(rest)
   } else {
     result.text == typed
   }
 
   // A mark always does, unless it's alone or doubled, or it's a dot that's part of the text.
   claim every kind: Kind {
-    if typed.strip_prefix(kind.mark) is some(rest) and shows(rest) {
-      is_text = rest.starts_with(kind.mark)
-        or (kind == :heading and (rest[0].is_digit() or rest.starts_with(" .")))
+    if shown.strip_prefix(kind.mark) is some(rest) and shows(rest) {
+      has_lone_dot =
+        skip_invisible(rest).starts_with(".") and not skip_invisible(rest).starts_with("..")
+      is_text =
+        rest.starts_with(kind.mark) or (kind == :heading and (rest[0].is_digit() or has_lone_dot))
       (result.shape == :forced(kind)) == not is_text
     }
   }
@@ -74,8 +85,9 @@ pub fn read_line(line: Str) -> TypedLine {
   }
 
   text = unicode.trim(line)
-  if forced_kind(text) is some(kind) {
-    return TypedLine { shape: :forced(kind), text: unicode.trim(text.trim_prefix(kind.mark)) }
+  marked = skip_invisible(text)
+  if forced_kind(marked) is some(kind) {
+    return TypedLine { shape: :forced(kind), text: unicode.trim(marked.trim_prefix(kind.mark)) }
   }
 
   TypedLine { shape: unmarked_shape(text), text }
@@ -94,20 +106,48 @@ fn forced_kind(text: Str) -> Kind? {
 // Tells a mark from the start of "!", "!!!", "...and", ". . . and" or ".45 caliber".
 fn is_punctuation(mark: Str, rest: Str) -> Bool {
   if is_invisible(rest) or rest.starts_with(mark) { return true }
-  mark == "." and (rest[0].is_digit() or rest.starts_with(" ."))
+  next = skip_invisible(rest)
+  mark == "." and (rest[0].is_digit() or (next.starts_with(".") and not next.starts_with("..")))
 }
 
 fn unmarked_shape(text: Str) -> Shape {
   if is_invisible(text) { return :blank }
-  if opens_like_heading(text) { return :like_heading }
-  if last_parentheses_start(text) == 0 { return :parenthesized }
+  seen = as_seen(text)
+  if opens_like_heading(seen) { return :like_heading }
+  if last_parentheses_start(seen) == 0 { return :parenthesized }
   if not is_in_capitals(bare_name(text)) { return :plain }
-  if is_transition(text) { :like_transition } else { :capitals }
+  if is_transition(seen) { :like_transition } else { :capitals }
 }
 
-// Pasted text may have lines that look blank, but hold something such as a zero-width space.
-fn is_invisible(text: Str) -> Bool {
-  text.chars.all(char => char.is_space() or unicode.is_default_ignorable(char))
+// Pasted text may hold characters such as a zero-width space, which the writer can't see.
+fn is_unseen(char: Char) -> Bool { char.is_space() or unicode.is_default_ignorable(char) }
+
+fn is_invisible(text: Str) -> Bool { text.chars.all(char => is_unseen(char)) }
+
+fn skip_invisible(text: Str) -> Str {
+  // Nothing that shows is skipped.
+  claim text.ends_with(result) and visible_count(result) == visible_count(text)
+
+  var start = 0
+  for char in text.chars {
+    invariant 0 <= start <= text.size and _rest == text[start..]
+    invariant visible_count(_rest) == visible_count(text)
+
+    if not is_unseen(char) { break }
+    start += char.utf8_size()
+  }
+
+  text[start..]
+}
+
+// Returns the words that a reader sees in `text`, with one ordinary space between them.
+fn as_seen(text: Str) -> Text {
+  var shown = ""
+  for char in text.chars {
+    if not unicode.is_default_ignorable(char) { shown.push_char(char) }
+  }
+
+  unicode.words(shown).join(" ")
 }
 
 fn opens_like_heading(text: Str) -> Bool {
@@ -129,9 +169,9 @@ fn is_in_capitals(text: Str) -> Bool {
     invariant (every next in _rest.chars { goes_with_capitals(next) })
       == every each in text.chars { goes_with_capitals(each) }
 
-    if char is 'º' | 'ª' | 'ß' { continue }
-    if unicode.is_lower(char) or unicode.category(char) == :other_letter { return false }
     if unicode.is_upper(char) { has_capital = true }
+    if char is 'º' | 'ª' | 'ß' or unicode.is_default_ignorable(char) { continue }
+    if unicode.is_lower(char) or unicode.category(char) == :other_letter { return false }
   }
 
   has_capital
@@ -139,9 +179,10 @@ fn is_in_capitals(text: Str) -> Bool {
 
 // If the text ends with a closing parenthesis, returns the position of the one that opened it.
 fn last_parentheses_start(text: Str) -> Int? {
-  if not text.ends_with(")") { return none }
+  (_, some(after)) = text.cut_last(')') else return none
+  if not is_invisible(after) { return none }
   var depth = 0
-  for at, byte in reverse text.bytes {
+  for at, byte in reverse text.bytes[..text.size - after.size] {
     if byte == ')' { depth += 1 }
     if byte == '(' { depth -= 1 }
     if depth == 0 { return at }
@@ -152,10 +193,12 @@ fn last_parentheses_start(text: Str) -> Int? {
 
 // Returns a speaker's name without extensions such as "(V.O.)" and "(cont'd)".
 pub fn bare_name(speaker: Str) -> Str {
-  claim if not speaker.ends_with(")") { result == speaker }
+  spec has_extension = speaker.cut_last(')').1 is some(after) and not shows(after)
+  claim has_extension or result == speaker
 
+  name_start = speaker.size - skip_invisible(speaker).size
   var name = speaker
-  while last_parentheses_start(name) is some(start) and start > 0 {
+  while last_parentheses_start(name) is some(start) and start > name_start {
     name = unicode.trim(name[..start])
   }
 

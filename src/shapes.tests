@@ -48,6 +48,7 @@ expect read_line(". 1984") == TypedLine { shape: :forced(:heading), text: "1984"
 expect read_line("~@ann is me") == TypedLine { shape: :forced(:dialogue), text: "@ann is me" }
 expect bare_name("ANN (V.O.) (CONT'D)") == "ANN"
 expect bare_name("(VOICE)") == "(VOICE)"
+expect bare_name("\u{200b}(VOICE)") == "\u{200b}(VOICE)"
 
 table Unseen     | text: Str {
   zero_width     | "\u{200b}"
