@@ -29,3 +29,9 @@ test "names that are nearly the same are different speakers" {
   lines = script.parse(".A\n{one}\n1\n\n{other}\n2")
   expect break_down(lines).scenes[0].speakers == [one, other]
 }
+
+test "a name that's pasted or typed in another editor is the same speaker" {
+  (one, other) = each(("O'BRIEN", "O’BRIEN"), ("ANN", "ANN\u{200b}"))
+  lines = script.parse(".A\n{one}\n1\n\n{other}\n2")
+  expect break_down(lines).scenes[0].speakers == [one]
+}
