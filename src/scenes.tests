@@ -35,3 +35,43 @@ test "a name that's pasted or typed in another editor is the same speaker" {
   lines = script.parse(".A\n{one}\n1\n\n{other}\n2")
   expect break_down(lines).scenes[0].speakers == [one]
 }
+
+table Person | name: Str {
+  obrien     | "O'BRIEN"
+  obriens    | "O'BRIEN'S SON"
+  not_irish  | "OBRIEN"
+  nicknamed  | "JO \"RED\" ANN"
+  jo_ann     | "JO ANN"
+  joann      | "JOANN"
+  accented   | "RENÉ"
+  unaccented | "RENE"
+}
+
+// The ways in which one name comes to be typed differently.
+type Retyping = lower_case | curled | curled_back | spaced | pasted | decomposed | extended
+
+fn retyped(name: Str, retyping: Retyping) -> Text {
+  match retyping {
+    :lower_case => unicode.lower(name)
+    :curled => name.replace("'", "’").replace(" \"", " “").replace("\" ", "” ")
+    :curled_back => name.replace("'", "‘")
+    :spaced => name.replace(" ", "\u{a0} ")
+    :pasted => "\u{200f}" + name.replace(" ", "\u{2060} ") + "\u{200b}"
+    :decomposed => unicode.nfd(name)
+    :extended => "{name} (V.O.)"
+  }
+}
+
+test "each person is listed once, however their name is retyped" (
+  cues: List<(Person, List<Retyping>)>,
+) {
+  var text = ".A\n", people = List<Person>()
+  for (person, retypings) in cues {
+    var name = "{person.name}"
+    for retyping in retypings.first_items(4) { name = retyped(name, retyping) }
+    text += "@{name}\nHello.\n"
+    people.push_unique(person)
+  }
+
+  expect break_down(script.parse(text)).scenes[0].speakers.size == people.size
+}
