@@ -96,5 +96,8 @@ fn speakers_until_heading(lines: [Line]) -> List<Str> {
   names
 }
 
-// Names that differ only in case or spacing have the same key.
-fn person_key(name: Str) -> Text { unicode.name_key(unicode.words(name).join(" ")) }
+// Names that differ only in case, in spacing or in how their quotes are curled have the same key.
+fn person_key(name: Str) -> Text {
+  straight = name.replace("‘", "'").replace("’", "'").replace("“", "\"").replace("”", "\"")
+  unicode.name_key(shapes.as_seen(straight))
+}

@@ -141,7 +141,7 @@ fn skip_invisible(text: Str) -> Str {
 }
 
 // Returns the words that a reader sees in `text`, with one ordinary space between them.
-fn as_seen(text: Str) -> Text {
+pub fn as_seen(text: Str) -> Text {
   var shown = ""
   for char in text.chars {
     if not unicode.is_default_ignorable(char) { shown.push_char(char) }
