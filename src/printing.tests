@@ -134,3 +134,9 @@ test "a transition that starts in the dialogue column doesn't disturb the speech
   expect printed.lines()[3..].map(line => (indent_of(line), "{line.trim()}"))
     == [(22, "ANN"), (10, "Hello."), (0, ""), (10, transition)]
 }
+
+test "a name that wraps in the list doesn't pass for two speakers" {
+  name = "ANN, BOB, THE VICAR AND ALL OF THE OTHERS WHO ARE IN THE CHOIR"
+  expect screenplay(".A\n{name}\nAmen.\n\nCY\nAmen.", 55, :speakers).lines()[3..]
+    == ["     ANN, BOB, THE VICAR AND ALL OF THE OTHERS WHO ARE IN", "       THE CHOIR", "     CY"]
+}
