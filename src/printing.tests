@@ -140,3 +140,21 @@ test "a name that wraps in the list doesn't pass for two speakers" {
   expect screenplay(".A\n{name}\nAmen.\n\nCY\nAmen.", 55, :speakers).lines()[3..]
     == ["     ANN, BOB, THE VICAR AND ALL OF THE OTHERS WHO ARE IN", "       THE CHOIR", "     CY"]
 }
+
+type NameLength = Int where 1 <= it <= 40
+
+test "each name in the list can be told from the next, however long" (lengths: List<NameLength>) {
+  names = List.filled_by(lengths.size, at => "N{at}" + " AND CO".repeat(lengths[at]))
+  text = ".A\n@ANN\n" + names.map(name => "@{name}\n").join("")
+  rows = screenplay(text, 55, :speakers).lines()[3..]
+  var seen = List<Text>()
+  for row in rows {
+    if indent_of(row) == indent_of(rows[0]) {
+      seen.push(row.trim())
+    } else {
+      seen[seen.size - 1] += " {row.trim()}"
+    }
+  }
+
+  expect seen[1..] == names and rows.all(row => row.size <= 60)
+}
