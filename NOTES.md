@@ -25,6 +25,6 @@
 - Where it can, a page ends early so as not to part a direction from its dialogue, leave one row of a paragraph alone, or start the next page with a transition.
 - A repeated name that would take over half the page is cut short. One that already says `(CONT'D)` doesn't get another.
 - Transitions go on the right, apart from `FADE IN`.
-- The list has each speaker once per scene, in order of first speech, whatever their case, spacing, curled quotes or extension. It isn't a script page, so it has no page numbers or page breaks.
+- The list has each speaker once per scene, in order of first speech, whatever their case, spacing, curled quotes or extension. A long name's later rows are indented. The list isn't a script page, so it has no page numbers or page breaks.
 - Tabs and form feeds become spaces. Other control characters, apart from line breaks, become U+FFFD.
 - A screenplay with no text prints nothing.

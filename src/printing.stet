@@ -228,27 +228,31 @@ fn list_entry(number: Str, heading: Str, speakers: [Str]) -> Text {
 
   margin = " ".repeat(number.size + 2)
   proof padding_is_invisible(number.size + 2)
-  var text = "\n" + hanging(number, heading)
+  var text = "\n" + hanging(number, heading, indent: number.size)
   for at, name in speakers {
     invariant visible(text)
       == visible(number) + visible(heading) + speakers[..at].flat_map(each => visible(each))
 
-    text += hanging(margin, name)
+    text += hanging(margin, name, indent: margin.size + 2)
   }
 
-  if speakers.is_empty() { text += hanging(margin, "(nobody speaks)") }
+  if speakers.is_empty() {
+    text += hanging(margin, "(nobody speaks)", indent: margin.size)
+  }
+
   text
 }
 
-// Wraps `text` to the right of `prefix`.
-fn hanging(prefix: Str, text: Str) -> Text {
+// Wraps `text` to the right of `prefix`. Its later rows start at `indent`.
+fn hanging(prefix: Str, text: Str, indent: Int) -> Text {
+  require indent >= prefix.size
   claim visible(result) == visible(prefix) + visible(text)
 
-  rows = wrapping.wrap(text, layout.page_width - prefix.size)
-  proof padding_is_invisible(prefix.size)
-  proof joined_rows_show(rows, "\n".bytes + " ".repeat(prefix.size))
+  rows = wrapping.wrap(text, layout.page_width - indent)
+  proof padding_is_invisible(indent)
+  proof joined_rows_show(rows, "\n".bytes + " ".repeat(indent))
   proof ink_shows(text)
-  prefix + rows.join("\n" + " ".repeat(prefix.size)) + "\n"
+  prefix + rows.join("\n" + " ".repeat(indent)) + "\n"
 }
 
 fn indented(indent: Int, text: Str) -> Text {
