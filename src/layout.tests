@@ -41,3 +41,9 @@ test "no row runs off the side" (kind: Kind, word: Text, count: u8) {
     expect 0 <= row.indent <= page_width - unicode.display_width(row.text)
   }
 }
+
+test "only FADE IN goes on the left, and all of it does" {
+  expect shown(">FADE INTO BLACK") == ["FADE INTO BLACK".pad_start(60)]
+  expect shown(">FADE IN ON A LONG SHOT OF THE HARBOR AS THE BOATS COME HOME AT DUSK")
+    == ["FADE IN ON A LONG SHOT OF THE HARBOR AS THE BOATS COME HOME", "AT DUSK"]
+}
