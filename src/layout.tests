@@ -47,3 +47,23 @@ test "only FADE IN goes on the left, and all of it does" {
   expect shown(">FADE IN ON A LONG SHOT OF THE HARBOR AS THE BOATS COME HOME AT DUSK")
     == ["FADE IN ON A LONG SHOT OF THE HARBOR AS THE BOATS COME HOME", "AT DUSK"]
 }
+
+table Opening  | text: Str               | is_on_left: Bool {
+  fade_in      | "FADE IN"               | true
+  with_colon   | "FADE IN:"              | true
+  pasted       | "\u{200b}FADE\u{a0}IN." | true
+  fade_into    | "FADE INTO"             | false
+  fade_indoors | "FADE INDOORS:"         | false
+  fade_out     | "FADE OUT"              | false
+  slowly       | "SLOWLY"                | false
+}
+
+test "all of a transition is on the side that its first words give it" (
+  first: Opening,
+  rest: List<Opening>,
+) {
+  text = ">{first.text}" + rest.map(more => " {more.text}").join("")
+  for row in lay_out(script.parse(text)) {
+    expect row.indent == if first.is_on_left { 0 } else { 60 - unicode.display_width(row.text) }
+  }
+}
