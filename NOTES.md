@@ -24,7 +24,7 @@
 - A row may end at any ordinary space, but not at a no-break space. A word that's wider than its column is cut, with no hyphen.
 - Where it can, a page ends early so as not to part a direction from its dialogue, leave one row of a paragraph alone, or start the next page with a transition.
 - A repeated name that would take over half the page is cut short. One that already says `(CONT'D)` doesn't get another.
-- Transitions go on the right, apart from `FADE IN`.
+- Transitions go on the right, apart from those that begin with the words `FADE IN`.
 - The list has each speaker once per scene, in order of first speech, whatever their case, spacing, curled quotes or extension. A long name's later rows are indented. The list isn't a script page, so it has no page numbers or page breaks.
 - Tabs and form feeds become spaces. Other control characters, apart from line breaks, become U+FFFD.
 - A screenplay with no text prints nothing.

@@ -90,6 +90,9 @@ fn rows_of(line: Line) -> List<Row> {
   }
 
   var rows = List<Row>()
+
+  // By custom, FADE IN is the one transition that stays on the left.
+  is_on_right = line.kind == :transition and not shapes.is_fade_in(line.text)
   texts = wrapping.wrap(line.text, column(line.kind).width)
   for at, text in texts {
     invariant words_in_rows(rows)
@@ -99,7 +102,7 @@ fn rows_of(line: Line) -> List<Row> {
     rows.push(Row {
       kind: line.kind,
       text,
-      indent: indent_of(line.kind, text, is_first: at == 0),
+      indent: indent_of(line.kind, text, is_on_right, is_first: at == 0),
       is_spaced: line.is_spaced and at == 0,
       speaker: line.speaker,
     })
@@ -108,10 +111,9 @@ fn rows_of(line: Line) -> List<Row> {
   rows
 }
 
-fn indent_of(kind: Kind, text: Str, is_first: Bool) -> Int {
+fn indent_of(kind: Kind, text: Str, is_on_right: Bool, is_first: Bool) -> Int {
   match kind {
-    // By custom, FADE IN is the one transition that stays on the left.
-    :transition if not text.starts_with("FADE IN") => page_width - unicode.display_width(text)
+    :transition if is_on_right => page_width - unicode.display_width(text)
     // A direction's later rows line up inside its opening parenthesis.
     :direction if not is_first => column(kind).indent + 1
     else => column(kind).indent

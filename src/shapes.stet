@@ -159,6 +159,13 @@ fn is_transition(text: Str) -> Bool {
   text.ends_with(" TO:") or fades.has(text.trim_suffix(":").trim_suffix("."))
 }
 
+// Whether a transition begins with the words FADE IN, and not with FADE INTO or the like.
+pub fn is_fade_in(text: Str) -> Bool {
+  seen = as_seen(text)
+  (opening, _) = unicode.split_prefix_where(seen, char => char == ' ' or unicode.is_letter(char))
+  opening == "FADE IN" or opening.starts_with("FADE IN ")
+}
+
 fn is_in_capitals(text: Str) -> Bool {
   claim result == has_only_capitals(text)
 
