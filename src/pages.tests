@@ -38,6 +38,10 @@ test "a direction stays with the dialogue below it" {
   expect paged("ANN\n1\n2\n3\n(beat)\n4\n5") == ["ANN|1|2|3|(MORE)", "ANN (CONT'D)|(beat)|4|5"]
 }
 
+test "a direction stays with dialogue that goes on after a blank line" {
+  expect paged("ANN\n1\n2\n3\n(beat)\n\n~4\n5") == ["ANN|1|2|3|(MORE)", "ANN (CONT'D)|(beat)|4|5"]
+}
+
 test "a paragraph doesn't leave one row on either page" {
   expect paged("a\nb\n\nANN\n1\n2\n3") == ["a|b", "ANN|1|2|3"]
   expect paged("a\nb\nc\nd\n\ne\nf\ng") == ["a|b|c|d", "e|f|g"]
