@@ -44,6 +44,15 @@ spec fn only_labels_fit(rows: [Row], room: Int) -> Bool {
   }
 }
 
+// Whether ending a page after `end` rows would part a direction from the rest of its speech.
+spec fn parts_direction(rows: [Row], end: Int) -> Bool {
+  0 < end < rows.size
+    and rows[end - 1].kind == :direction
+    and rows[end].kind is :dialogue | :direction
+}
+
+spec fn is_lead_in(row: Row) -> Bool { is_heading_or_name(row) or row.kind == :direction }
+
 spec fn rows_on(pages: [Page]) -> [Row] { pages.flat_map(page => page.rows) }
 
 // Whether `rows` are the name of `speaker`, as it's repeated above the rest of a speech.
@@ -81,6 +90,13 @@ pub fn paginate(rows: [Row], height: Height) -> List<Page> {
           rows[rows_on(result[..i]).size..],
           height - result[i].repeated_name.size,
         )
+    }
+  }
+
+  // A direction is only parted from its speech on a page of headings, names and directions.
+  claim every i, page in result {
+    if parts_direction(rows, rows_on(result[..i]).size + page.rows.size) {
+      every row in page.rows { is_lead_in(row) }
     }
   }
 
@@ -126,6 +142,12 @@ pub fn paginate(rows: [Row], height: Height) -> List<Page> {
         }
     }
 
+    invariant every i, page in pages {
+      if parts_direction(rows, rows_on(pages[..i]).size + page.rows.size) {
+        every row in page.rows { is_lead_in(row) }
+      }
+    }
+
     page = first_page(rows[start..], height)
     start += page.rows.size
     pages.push(page)
@@ -144,6 +166,10 @@ fn first_page(rows: [Row], height: Height) -> Page {
       and only_labels_fit(rows, height - result.repeated_name.size)
   }
 
+  claim if parts_direction(rows, result.rows.size) {
+    every row in result.rows { is_lead_in(row) }
+  }
+
   name = repeated_name(rows[0].speaker, height)
   end = best_end(rows, room: height - name.size)
   Page { repeated_name: name, rows: rows[..end], footer: footer_at(rows, end) }
@@ -158,11 +184,19 @@ fn best_end(rows: [Row], room: Int) -> Int {
     (every i in 0..result { is_label(rows[i]) }) and only_labels_fit(rows, room)
   }
 
+  claim if parts_direction(rows, result) {
+    every i in 0..result { is_lead_in(rows[i]) }
+  }
+
   var best = 1, lines = 1
   for at in 1..rows.size {
     invariant 0 < best <= at and lines == lines_taken(rows[..at]) and lines <= room
     invariant if best < rows.size and is_label(rows[best - 1]) {
       every i in 0..if lines < room { at } else { best } { is_label(rows[i]) }
+    }
+
+    invariant if parts_direction(rows, best) {
+      every i in 0..if lines < room { at } else { best } { is_lead_in(rows[i]) }
     }
 
     lines += if rows[at].is_spaced { 2 } else { 1 }
