@@ -219,9 +219,9 @@ fn break_at(rows: [Row], end: Int) -> Break {
     return if next.is_spaced { :after_label } else { :inside_label }
   }
 
+  if last.kind == :direction and next.kind is :dialogue | :direction { return :after_direction }
   if next.kind == :transition { return :strands_a_row }
   if next.is_spaced { return :clean }
-  if last.kind == :direction { return :after_direction }
 
   leaves_one = last.is_spaced or rows.get(end - 2)?.kind == :speaker
   carries_one = end + 1 == rows.size or rows[end + 1].is_spaced
