@@ -44,6 +44,12 @@ test "punctuation isn't taken for a mark" {
   expect read_line(text) == TypedLine { shape: :plain, text }
 }
 
+test "a mark and a space let the text begin with any mark" {
+  kind = each(Kind.all)
+  text = each("...and", "!important", "@ann", "~5 dollars", "^_^", ">:(")
+  expect read_line("{kind.mark} {text}") == TypedLine { shape: :forced(kind), text }
+}
+
 expect read_line(". 1984") == TypedLine { shape: :forced(:heading), text: "1984" }
 expect read_line("~@ann is me") == TypedLine { shape: :forced(:dialogue), text: "@ann is me" }
 expect bare_name("ANN (V.O.) (CONT'D)") == "ANN"
