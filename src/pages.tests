@@ -39,7 +39,7 @@ test "a direction stays with the dialogue below it" {
 }
 
 test "a direction stays with dialogue that goes on after a blank line" {
-  expect paged("ANN\n1\n2\n3\n(beat)\n\n~4\n5") == ["ANN|1|2|3|(MORE)", "ANN (CONT'D)|(beat)|4|5"]
+  expect paged("ANN\n1\n2\n3\n(beat)\n\n~4\n5") == ["ANN|1|2|(MORE)", "ANN (CONT'D)|3|(beat)|4|5"]
 }
 
 test "a paragraph doesn't leave one row on either page" {
