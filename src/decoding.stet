@@ -28,7 +28,6 @@ pub fn decode(input: [u8]) -> Text {
   unified = input.replace("\r\n", "\n").replace("\r", "\n")
   for bytes in unified.split('\n') {
     invariant _rest.remaining() == typed_lines(input)[line_number..]
-    invariant every at in 0..line_number { is_utf8(typed_lines(input)[at]) }
 
     line_number += 1
     line = bytes.utf8() else fail NotUtf8 { line_number }

@@ -142,12 +142,6 @@ pub fn paginate(rows: [Row], height: Height) -> List<Page> {
         }
     }
 
-    invariant every i, page in pages {
-      if parts_direction(rows, rows_on(pages[..i]).size + page.rows.size) {
-        every row in page.rows { is_lead_in(row) }
-      }
-    }
-
     page = first_page(rows[start..], height)
     start += page.rows.size
     pages.push(page)

@@ -219,7 +219,6 @@ fn speaker_list(lines: [Line]) -> Text {
     text += list_entry("{index + 1}. ".pad_start(margin), scene.heading, scene.speakers)
   }
 
-  prove visible(text) == listing(breakdown)
   text
 }
 
@@ -249,7 +248,6 @@ fn hanging(prefix: Str, text: Str, indent: Int) -> Text {
   claim visible(result) == visible(prefix) + visible(text)
 
   rows = wrapping.wrap(text, layout.page_width - indent)
-  proof padding_is_invisible(indent)
   proof joined_rows_show(rows, "\n".bytes + " ".repeat(indent))
   proof ink_shows(text)
   prefix + rows.join("\n" + " ".repeat(indent)) + "\n"

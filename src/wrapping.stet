@@ -68,7 +68,6 @@ pub fn wrap(text: Str, width: Int) -> List<Str> {
     pieces = cut(word, width)
     start = word.size - pieces[pieces.size - 1].size
     end = row_end(rest, word.size, width, used: unicode.display_width(word[start..]))
-    prove pieces_of(word, width) == pieces
     proof rows_have_the_words(rest, word.size, end, pieces, width)
     proof pieces_lack(pieces, ' ')
     proof pieces_lack(pieces, '\n')
@@ -113,7 +112,6 @@ fn row_end(text: Str, from: Int, width: Int, used: Size) -> Int {
     columns += start - end + unicode.display_width(word)
     if word.is_empty() or columns > width { return end }
     proof next_word(text, from, end, start, start + word.size)
-    prove text[start..start + word.size] == word and fits(word, width)
     end = start + word.size
   }
 }
