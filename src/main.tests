@@ -110,3 +110,171 @@ test "a reader that goes away ends the tool with 141" with scenarios {
     expect process.wait_for_exit(1m) == 141
   })
 }
+
+test "a heading right below capitals opens a scene" with scenarios {
+  input = """
+    ACT ONE
+    INT. BARN - DAY
+
+    ANN
+    Hello.
+
+    """
+  stdout = """
+
+                                                              1.
+
+    ACT ONE
+
+    INT. BARN - DAY
+
+                          ANN
+              Hello.
+    \u{c}
+    WHO SPEAKS IN EACH SCENE
+
+    1. INT. BARN - DAY
+         ANN
+
+    """
+  with_tool(() => { expect run_command("", input) == CommandResult { stdout } })
+}
+
+test "headings and transitions need no blank line above them" with scenarios {
+  input = """
+    BLACK SCREEN
+    FADE IN:
+
+    INT. BARN - DAY
+
+    ANN
+    Come outside.
+    CUT TO:
+    EXT. YARD - DAY
+    BOB
+    Here I am.
+    INT. SHED - DAY
+    A rake falls.
+
+    """
+  stdout = """
+
+                                                              1.
+
+    BLACK SCREEN
+
+    FADE IN:
+
+    INT. BARN - DAY
+
+                          ANN
+              Come outside.
+
+                                                         CUT TO:
+
+    EXT. YARD - DAY
+
+                          BOB
+              Here I am.
+
+    INT. SHED - DAY
+
+    A rake falls.
+    \u{c}
+    WHO SPEAKS IN EACH SCENE
+
+    1. INT. BARN - DAY
+         ANN
+
+    2. EXT. YARD - DAY
+         BOB
+
+    3. INT. SHED - DAY
+         (nobody speaks)
+
+    """
+  with_tool(() => { expect run_command("", input) == CommandResult { stdout } })
+}
+
+test "a line that looks like a heading or a transition is spoken if it's marked" with scenarios {
+  input = """
+    INT. OFFICE - DAY
+
+    ANN
+    (reading)
+    ~INT. BARN. Night.
+    ~CUT TO:
+    INTERESTING start.
+    Ext. 204 wants you.
+
+    SILENCE
+    (a long one)
+    EXT. ROOF - DAY
+
+    Wind.
+
+    """
+  stdout = """
+
+                                                              1.
+
+    INT. OFFICE - DAY
+
+                          ANN
+                    (reading)
+              INT. BARN. Night.
+              CUT TO:
+              INTERESTING start.
+              Ext. 204 wants you.
+
+    SILENCE
+    (a long one)
+
+    EXT. ROOF - DAY
+
+    Wind.
+    \u{c}
+    WHO SPEAKS IN EACH SCENE
+
+    1. INT. OFFICE - DAY
+         ANN
+
+    2. EXT. ROOF - DAY
+         (nobody speaks)
+
+    """
+  with_tool(() => { expect run_command("", input) == CommandResult { stdout } })
+}
+
+test "a speech that a heading ends isn't continued on the next page" with scenarios {
+  input = """
+    ANN
+    One.
+    Two.
+    Three.
+    Four.
+    INT. BARN - DAY
+    A cow.
+
+    """
+  stdout = """
+
+                                                              1.
+
+                          ANN
+              One.
+              Two.
+              Three.
+              Four.
+    \u{c}
+                                                              2.
+
+    INT. BARN - DAY
+
+    A cow.
+
+    """
+  with_tool(() => {
+    expect run_command("--lines 6 --only pages", input) == CommandResult { stdout }
+  })
+}
