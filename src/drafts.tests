@@ -28,6 +28,8 @@ pub type Paragraph =
   | forced_transition
   | speech(Name, Turn, List<Turn>)
   | after_blank_line(Turn, List<Turn>)  // goes on with the speech above, if there is one
+  | run_on_heading(FewWords)            // this and the next have no blank line above them
+  | run_on_transition
 
 pub type Column = left | dialogue | direction | name | right
 
@@ -51,8 +53,9 @@ pub fn Draft.new(paragraphs: [Paragraph]) -> Draft {
 
 fn Draft.write(edit self, paragraph: Paragraph) {
   if paragraph is not :after_blank_line(_, _) { @speaker = "" }
+  if paragraph is :run_on_heading(_) | :run_on_transition { _ = @text.pop() }
   match paragraph {
-    :heading(words) => @open_scene("", "INT. {@new_words(words)}")
+    :heading(words) | :run_on_heading(words) => @open_scene("", "INT. {@new_words(words)}")
     :forced_heading => @open_scene(".", "THE BARN")
     :action(words) => @type_line(:left, "", @new_words(words))
     :forced_action => {
@@ -65,7 +68,7 @@ fn Draft.write(edit self, paragraph: Paragraph) {
       @type_line(:left, "", "(far off)")
     }
     :silent_speaker(name) => @open_speech("@", name)
-    :transition => @type_line(:right, "", "CUT TO:")
+    :transition | :run_on_transition => @type_line(:right, "", "CUT TO:")
     :forced_transition => @type_line(:right, ">", @new_words(2))
     :speech(name, first, rest) => {
       @open_speech(name.mark, name)

@@ -108,17 +108,22 @@ fn classify(lines: [Shape]) -> List<Kind?> {
     }
   }
 
-  // An unmarked line is part of a speech exactly when it's right below a name or more of one.
+  // Whether an unmarked line is a heading or a transition doesn't depend on where it stands.
+  claim every i in 0..lines.size {
+    if lines[i] is not :forced(_) {
+      (result[i] == :heading) == (lines[i] == :like_heading)
+        and (result[i] == :transition) == (lines[i] == :like_transition)
+    }
+  }
+
+  // Any other unmarked line is part of a speech exactly when it's right below a name or more of one.
   // There, it's spoken unless it's in parentheses.
   claim every i in 0..lines.size {
-    if lines[i] is not :blank | :forced(_) {
+    if lines[i] is :capitals | :parenthesized | :plain {
       if i > 0 and result[i - 1] is some(:speaker | :dialogue | :direction) {
         result[i] == if lines[i] == :parenthesized { Kind.direction } else { Kind.dialogue }
       } else {
-        result[i] != :dialogue
-          and result[i] != :direction
-          and (result[i] == :heading) == (lines[i] == :like_heading)
-          and (result[i] == :transition) == (lines[i] == :like_transition)
+        result[i] != :dialogue and result[i] != :direction
       }
     }
   }
