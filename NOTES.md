@@ -4,7 +4,6 @@
 - **May an acting direction stand between a name and its dialogue?** SPEC.md says that dialogue follows a speaker "directly". Scripts put `(softly)` there all the time, so directions are allowed in between. A line in capitals with only directions below it is action.
 - **What if a page can't avoid ending on a heading or a name?** A draft may stop at one, and an outline may have a whole page of them. Nothing is dropped or refused: the page is closed by `(END OF SCRIPT)`, by `(CONTINUED)`, or within a speech by `(MORE)`.
 - **Does a forced speaker who says nothing speak in the scene?** They're listed, since the writer said that they're a speaker.
-- **Should a heading right below a line in capitals still be a heading?** With no blank line between, `ACT ONE` or `DISSOLVE:` is a speaker and `INT. BARN` is their dialogue, so the scene is missing from the list. Letting the heading win would make a heading of any speech that begins with `INT` or `EXT`.
 - **Should more headings be recognized?** `int. barn` and `12 INT. BARN` aren't headings, and nor is `.221B BAKER STREET`, whose dot is taken for the one in `.45`. Each becomes action or a speaker. Accepting them would also catch action such as `Ext. 204 rings.`
 - **Should a mark count inside a speech?** It does, so spoken lines such as `!?`, `@ann is me` and `.NET is down` lose their first character and end the speech, unless they're forced with `~`. Otherwise a mark would need a blank line above it.
 - **What else is a direction?** One that's typed over two lines, two on one line, and one in `（full-width）` parentheses are all printed as dialogue, unless they're forced with `^`.
@@ -17,10 +16,11 @@
 4. No page ends on a scene heading or a speaker's name.
 5. When a speech runs over, the page says `(MORE)`, and the next one repeats the speaker's name.
 6. Nothing runs off the bottom or the side of a page.
+7. An unmarked line that's a heading or a transition in one place is one in every place.
 
 ## Other rules
 - Text is printed as it's typed: nothing is put in capitals, and each typed line starts a new row. Several blank lines count as one.
-- A speech lasts until a blank line, or a mark other than `~` and `^`. Inside it, even capitals or `INT.` are dialogue.
+- A speech lasts until a blank line, a heading, a transition, or a mark other than `~` and `^`. Inside it, other capitals are dialogue.
 - A speaker needs no blank line after a heading or a transition. Capitals directly below action are action.
 - A name in an alphabet without capitals needs `@`, even if it has a Latin capital too. A line in capitals may have `º`, `ª` and `ß`.
 - Invisible characters around words, and the kind or number of spaces between them, don't change what a line is.

@@ -116,8 +116,8 @@ fn classify(lines: [Shape]) -> List<Kind?> {
     }
   }
 
-  // Any other unmarked line is part of a speech exactly when it's right below a name or more of one.
-  // There, it's spoken unless it's in parentheses.
+  // Any other unmarked line is part of a speech exactly when it's right below a name or more of
+  // one. There, it's spoken unless it's in parentheses.
   claim every i in 0..lines.size {
     if lines[i] is :capitals | :parenthesized | :plain {
       if i > 0 and result[i - 1] is some(:speaker | :dialogue | :direction) {
@@ -152,10 +152,10 @@ fn kind_at(lines: [Shape], at: Size, above: Kind?) -> Kind? {
   match lines[at] {
     :blank => none
     :forced(kind) => kind
-    :parenthesized if is_in_speech => :direction
-    _ if is_in_speech => :dialogue
     :like_heading => :heading
     :like_transition => :transition
+    :parenthesized if is_in_speech => :direction
+    _ if is_in_speech => :dialogue
     :capitals if above != :action and would_be_speech(lines, at + 1) => :speaker
     :capitals | :parenthesized | :plain => :action
   }
@@ -174,9 +174,7 @@ fn would_be_speech(lines: [Shape], start: Size) -> Bool {
 
 fn would_be_direction(line: Shape) -> Bool { line is :parenthesized | :forced(:direction) }
 
-fn would_be_dialogue(line: Shape) -> Bool {
-  line is :forced(:dialogue) | :like_heading | :like_transition | :capitals | :plain
-}
+fn would_be_dialogue(line: Shape) -> Bool { line is :forced(:dialogue) | :capitals | :plain }
 
 spec fn speech_is_ahead(lines: [Shape], at: Int) -> Bool {
   if not 0 <= at < lines.size { return false }

@@ -24,8 +24,9 @@ test "a name may have the letters that writers keep among capitals" {
   expect kinds_of("{name}\nHello.") == "speaker dialogue"
 }
 
-test "a speech lasts until a blank line or a mark" {
-  expect kinds_of("ANN\nNO!\nINT. means inside.\nCUT TO:") == "speaker dialogue dialogue dialogue"
+test "a speech lasts until a blank line, a heading, a transition or a mark" {
+  expect kinds_of("ANN\nNO!\nINT. means inside.\nCUT TO:") == "speaker dialogue heading transition"
+  expect kinds_of("ANN\nNo.\nCUT TO:\nShe goes.") == "speaker dialogue transition action"
   expect kinds_of("ANN\nNo.\n\nShe goes.") == "speaker dialogue action"
   expect kinds_of("ANN\nNo.\n@Bob\nYes.") == "speaker dialogue speaker dialogue"
 }
