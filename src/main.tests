@@ -278,3 +278,60 @@ test "a speech that a heading ends isn't continued on the next page" with scenar
     expect run_command("--lines 6 --only pages", input) == CommandResult { stdout }
   })
 }
+
+test "a dot forces a heading that begins with a digit" with scenarios {
+  input = """
+    .221B BAKER STREET
+
+    ANN
+    .45 ACP
+
+    .22 shells litter the floor.
+
+    ! .38 SPECIAL
+
+    .10 YEARS LATER
+    The room is empty.
+
+    .1984
+
+    BOB
+    Anyone home?
+
+    """
+  stdout = """
+
+                                                              1.
+
+    221B BAKER STREET
+
+                          ANN
+              .45 ACP
+
+    .22 shells litter the floor.
+
+    .38 SPECIAL
+
+    10 YEARS LATER
+
+    The room is empty.
+
+    1984
+
+                          BOB
+              Anyone home?
+    \u{c}
+    WHO SPEAKS IN EACH SCENE
+
+    1. 221B BAKER STREET
+         ANN
+
+    2. 10 YEARS LATER
+         (nobody speaks)
+
+    3. 1984
+         BOB
+
+    """
+  with_tool(() => { expect run_command("", input) == CommandResult { stdout } })
+}
