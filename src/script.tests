@@ -69,3 +69,39 @@ test "pasted text is read as it looks" {
   )
   expect kinds_of(text) == kinds
 }
+
+// Lines to type in any order. `heading` is what each is read as if it opens a paragraph.
+table Numbered | text: Str                | heading: Str {
+  blank        | ""                       | ""
+  looks_blank  | " \u{200b}"              | ""
+  name         | "ANN"                    | ""
+  prose        | "Rain."                  | ""
+  direction    | "(softly)"               | ""
+  transition   | "CUT TO:"                | ""
+  address      | ".9 ELM ROW"             | "9 ELM ROW"
+  year         | ".2001"                  | "2001"
+  pasted       | " \u{200f}.3 DAYS ON "   | "3 DAYS ON"
+  ordinal      | ".1º ANDAR"              | "1º ANDAR"
+  no_capitals  | ".1984年"                | "1984年"
+  sentence     | ".303 rounds lie about." | ""
+  cyrillic     | ".45 калибр"             | ""
+  extended     | ".50 CAL (off)"          | ""
+}
+
+test "a dot before a digit is a mark just where it opens a paragraph without small letters" (
+  typed: List<Numbered>,
+) {
+  var expected = List<(Bool, Str)>(), opens_paragraph = true
+  for line in typed {
+    is_blank = line is :blank | :looks_blank
+    is_heading = opens_paragraph and not line.heading.is_empty()
+    if not is_blank {
+      expected.push((is_heading, if is_heading { line.heading } else { line.text.trim() }))
+    }
+
+    opens_paragraph = is_blank
+  }
+
+  text = typed.map(line => line.text).join("\n")
+  expect parse(text).map(line => (line.kind == :heading, line.text)) == expected
+}
