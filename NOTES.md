@@ -4,7 +4,7 @@
 - **May an acting direction stand between a name and its dialogue?** SPEC.md says that dialogue follows a speaker "directly". Scripts put `(softly)` there all the time, so directions are allowed in between. A line in capitals with only directions below it is action.
 - **What if a page can't avoid ending on a heading or a name?** A draft may stop at one, and an outline may have a whole page of them. Nothing is dropped or refused: the page is closed by `(END OF SCRIPT)`, by `(CONTINUED)`, or within a speech by `(MORE)`.
 - **Does a forced speaker who says nothing speak in the scene?** They're listed, since the writer said that they're a speaker.
-- **Should more headings be recognized?** `int. barn` and `12 INT. BARN` aren't headings, and nor is `.221B BAKER STREET`, whose dot is taken for the one in `.45`. Each becomes action or a speaker. Accepting them would also catch action such as `Ext. 204 rings.`
+- **Should more headings be recognized?** `int. barn` and `12 INT. BARN` aren't headings. Each becomes action or a speaker. Accepting them would also catch action such as `Ext. 204 rings.`
 - **Should a mark count inside a speech?** It does, so spoken lines such as `!?`, `@ann is me` and `.NET is down` lose their first character and end the speech, unless they're forced with `~`. Otherwise a mark would need a blank line above it.
 - **What else is a direction?** One that's typed over two lines, two on one line, and one in `（full-width）` parentheses are all printed as dialogue, unless they're forced with `^`.
 - **Who's the same person in the list?** `GUARD (1)` and `GUARD (2)` are listed as one `GUARD`, since anything in closing parentheses is an extension. Keeping them apart needs a fixed list of extensions. Turkish `@Aydın` and `AYDIN` are listed as two, since `I` is paired with `i`.
@@ -22,9 +22,10 @@
 - Text is printed as it's typed: nothing is put in capitals, and each typed line starts a new row. Several blank lines count as one.
 - A speech lasts until a blank line, a heading, a transition, or a mark other than `~` and `^`. Inside it, other capitals are dialogue.
 - A speaker needs no blank line after a heading or a transition. Capitals directly below action are action.
-- A name in an alphabet without capitals needs `@`, even if it has a Latin capital too. A line in capitals may have `º`, `ª` and `ß`.
+- A name in an alphabet without capitals needs `@`, even if it has a Latin capital too. `º`, `ª` and `ß` don't count as small letters, in a name or in a heading such as `.1º ANDAR`.
 - Invisible characters around words, and the kind or number of spaces between them, don't change what a line is.
-- A mark that's alone or doubled is just text (`!`, `!!!`, `...and`), and so is the dot in `. . .` and `.45`. To force a heading that begins with a digit, write `. 1984`.
+- A mark that's alone or doubled is just text (`!`, `!!!`, `...and`), and so is the dot in `. . .`.
+- Where the dot in `.45 CUT TO:` isn't a mark, the line is a transition, even in a speech (rule 7).
 - Forced dialogue that doesn't follow a speech is printed with no name, and so gets no `(MORE)`.
 - A row may end at any ordinary space, but not at a no-break space. A word that's wider than its column is cut, with no hyphen.
 - Where it can, a page ends early so as not to part a direction from its dialogue, leave one row of a paragraph alone, or start the next page with a transition.

@@ -23,7 +23,7 @@ spec fn not_blank(lines: [TypedLine], count: Int) -> [Int] {
 }
 
 pub fn parse(text: Str) -> List<Line> {
-  spec as_typed = text.lines().map(line => shapes.read_line(line))
+  spec as_typed = shapes.read_lines(text.lines())
   spec classified = classify(as_typed.map(line => line.shape))
 
   // Each typed line that isn't blank is here once, in order, with its own text and kind.
@@ -46,7 +46,7 @@ pub fn parse(text: Str) -> List<Line> {
       }
   }
 
-  typed = text.lines().map(line => shapes.read_line(line))
+  typed = shapes.read_lines(text.lines())
   kinds = classify(typed.map(line => line.shape))
   var lines = List<Line>()
   for at, line in typed {

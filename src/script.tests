@@ -105,3 +105,8 @@ test "a dot before a digit is a mark just where it opens a paragraph without sma
   text = typed.map(line => line.text).join("\n")
   expect parse(text).map(line => (line.kind == :heading, line.text)) == expected
 }
+
+test "a transition that begins with a number is one in a speech too" {
+  expect kinds_of("Rain.\n.45 CUT TO:") == "action transition"
+  expect kinds_of("ANN\nNo.\n.45 CUT TO:") == "speaker dialogue transition"
+}

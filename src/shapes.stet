@@ -1,4 +1,4 @@
-// What one typed line looks like, before its neighbors are considered.
+// What each typed line looks like. All that counts of its neighbors is a blank line above it.
 import unicode
 
 // What a line is in the screenplay, and the mark that forces it.
@@ -51,7 +51,28 @@ spec fn goes_with_capitals(char: Char) -> Bool {
   not unicode.is_lower(char) and unicode.category(char) != :other_letter
 }
 
-pub fn read_line(line: Str) -> TypedLine {
+spec fn has_small_letter(text: Str) -> Bool {
+  any char in text.chars { unicode.is_lower(char) and char is not 'º' | 'ª' | 'ß' }
+}
+
+pub fn read_lines(lines: [Str]) -> List<TypedLine> {
+  // A line opens a paragraph if it's the first, or follows a blank one.
+  claim result.size == lines.size
+  claim every i in 0..lines.size {
+    result[i] == read_line(lines[i], opens_paragraph: i == 0 or result[i - 1].shape == :blank)
+  }
+
+  claim every i in 0..lines.size { lines[i].has('\n') or not result[i].text.has('\n') }
+
+  var typed = List<TypedLine>()
+  for at, line in lines {
+    typed.push(read_line(line, opens_paragraph: at == 0 or typed[at - 1].shape == :blank))
+  }
+
+  typed
+}
+
+fn read_line(line: Str, opens_paragraph: Bool) -> TypedLine {
   spec typed = unicode.trim(line)
   spec shown = skip_invisible(typed)
 
@@ -68,8 +89,8 @@ pub fn read_line(line: Str) -> TypedLine {
     if shown.strip_prefix(kind.mark) is some(rest) and shows(rest) {
       has_lone_dot =
         skip_invisible(rest).starts_with(".") and not skip_invisible(rest).starts_with("..")
-      is_text =
-        rest.starts_with(kind.mark) or (kind == :heading and (rest[0].is_digit() or has_lone_dot))
+      is_number = rest[0].is_digit() and (not opens_paragraph or has_small_letter(rest))
+      is_text = rest.starts_with(kind.mark) or (kind == :heading and (is_number or has_lone_dot))
       (result.shape == :forced(kind)) == not is_text
     }
   }
@@ -86,16 +107,17 @@ pub fn read_line(line: Str) -> TypedLine {
 
   text = unicode.trim(line)
   marked = skip_invisible(text)
-  if forced_kind(marked) is some(kind) {
+  if forced_kind(marked, opens_paragraph) is some(kind) {
     return TypedLine { shape: :forced(kind), text: unicode.trim(marked.trim_prefix(kind.mark)) }
   }
 
   TypedLine { shape: unmarked_shape(text), text }
 }
 
-fn forced_kind(text: Str) -> Kind? {
+fn forced_kind(text: Str, opens_paragraph: Bool) -> Kind? {
   for kind in Kind.all {
-    if text.strip_prefix(kind.mark) is some(rest) and not is_punctuation(kind.mark, rest) {
+    if text.strip_prefix(kind.mark) is some(rest)
+        and not is_punctuation(kind.mark, rest, opens_paragraph) {
       return kind
     }
   }
@@ -104,11 +126,21 @@ fn forced_kind(text: Str) -> Kind? {
 }
 
 // Tells a mark from the start of "!", "!!!", "...and", ". . . and" or ".45 caliber".
-fn is_punctuation(mark: Str, rest: Str) -> Bool {
+fn is_punctuation(mark: Str, rest: Str, opens_paragraph: Bool) -> Bool {
   if is_invisible(rest) or rest.starts_with(mark) { return true }
+  if mark != "." { return false }
+  if rest[0].is_digit() and (not opens_paragraph or is_partly_small(rest)) { return true }
   next = skip_invisible(rest)
-  mark == "." and (rest[0].is_digit() or (next.starts_with(".") and not next.starts_with("..")))
+  next.starts_with(".") and not next.starts_with("..")
 }
+
+fn is_partly_small(text: Str) -> Bool {
+  claim result == has_small_letter(text)
+
+  text.chars.any(char => unicode.is_lower(char) and not is_kept_among_capitals(char))
+}
+
+fn is_kept_among_capitals(char: Char) -> Bool { char is 'º' | 'ª' | 'ß' }
 
 fn unmarked_shape(text: Str) -> Shape {
   if is_invisible(text) { return :blank }
@@ -177,7 +209,7 @@ fn is_in_capitals(text: Str) -> Bool {
       == every each in text.chars { goes_with_capitals(each) }
 
     if unicode.is_upper(char) { has_capital = true }
-    if char is 'º' | 'ª' | 'ß' or unicode.is_default_ignorable(char) { continue }
+    if is_kept_among_capitals(char) or unicode.is_default_ignorable(char) { continue }
     if unicode.is_lower(char) or unicode.category(char) == :other_letter { return false }
   }
 

@@ -1,4 +1,11 @@
-fn shape(line: Str) -> Shape { read_line(line).shape }
+// Tries a line both where it opens a paragraph and where it doesn't.
+fn read_anywhere(line: Str) -> TypedLine {
+  typed = read_line(line, opens_paragraph: true)
+  expect read_line(line, opens_paragraph: false) == typed
+  typed
+}
+
+fn shape(line: Str) -> Shape { read_anywhere(line).shape }
 
 test "a heading opens with INT or EXT" {
   expect shape(each("INT. BARN - DAY", "EXT ROAD", "INT./EXT. CAR", "I/E Joe's van"))
@@ -36,22 +43,22 @@ test "a mark forces the kind, and is removed" {
     (">", Kind.transition),
   )
   text = each("INT. BARN", "ANN", "McCoy", "(softly)")
-  expect read_line(mark + each("", " ") + text) == TypedLine { shape: :forced(kind), text }
+  expect read_anywhere(mark + each("", " ") + text) == TypedLine { shape: :forced(kind), text }
 }
 
 test "punctuation isn't taken for a mark" {
   text = each("...and then", ". . . and then", ".45 caliber", "!!!", "!", "@")
-  expect read_line(text) == TypedLine { shape: :plain, text }
+  expect read_anywhere(text) == TypedLine { shape: :plain, text }
 }
 
 test "a mark and a space let the text begin with any mark" {
   kind = each(Kind.all)
   text = each("...and", "!important", "@ann", "~5 dollars", "^_^", ">:(")
-  expect read_line("{kind.mark} {text}") == TypedLine { shape: :forced(kind), text }
+  expect read_anywhere("{kind.mark} {text}") == TypedLine { shape: :forced(kind), text }
 }
 
-expect read_line(". 1984") == TypedLine { shape: :forced(:heading), text: "1984" }
-expect read_line("~@ann is me") == TypedLine { shape: :forced(:dialogue), text: "@ann is me" }
+expect read_anywhere(". 1984") == TypedLine { shape: :forced(:heading), text: "1984" }
+expect read_anywhere("~@ann is me") == TypedLine { shape: :forced(:dialogue), text: "@ann is me" }
 expect bare_name("ANN (V.O.) (CONT'D)") == "ANN"
 expect bare_name("(VOICE)") == "(VOICE)"
 expect bare_name("\u{200b}(VOICE)") == "\u{200b}(VOICE)"
