@@ -335,3 +335,41 @@ test "a dot forces a heading that begins with a digit" with scenarios {
     """
   with_tool(() => { expect run_command("", input) == CommandResult { stdout } })
 }
+
+test "a number in parentheses is part of a name in the list" with scenarios {
+  input = """
+    EXT. GATE - NIGHT
+
+    GUARD (1)
+    Halt.
+
+    GUARD (2) (O.S.)
+    Who is it?
+
+    GUARD (V.O.) (1)
+    Nobody.
+
+    GUARD
+    Quiet.
+
+    COP(#3)
+    Move along.
+
+    GUARD (2nd floor)
+    All clear.
+
+    """
+  stdout = """
+    WHO SPEAKS IN EACH SCENE
+
+    1. EXT. GATE - NIGHT
+         GUARD (1)
+         GUARD (2)
+         GUARD
+         COP (#3)
+
+    """
+  with_tool(() => {
+    expect run_command("--only speakers", input) == CommandResult { stdout }
+  })
+}
