@@ -75,3 +75,41 @@ test "each person is listed once, however their name is retyped" (
 
   expect break_down(script.parse(text)).scenes[0].speakers.size == people.size
 }
+
+// What may follow a name, and what the list keeps of it.
+table Extension | typed: Str             | kept: Str {
+  one           | " (1)"                 | " (1)"
+  two           | " (2)"                 | " (2)"
+  twelve        | " (12)"                | " (12)"
+  every_digit   | " (0123456789)"        | " (0123456789)"
+  hash          | " (#1)"                | " (#1)"
+  unspaced      | "(2)"                  | " (2)"
+  far_apart     | " \u{a0} (1)"          | " (1)"
+  pasted        | " (\u{200e}2)\u{200b}" | " (2)"
+  voice_over    | " (V.O.)"              | ""
+  continuing    | "(cont'd)"             | ""
+  floor         | " (2nd floor)"         | ""
+  decade        | " (40S)"               | ""
+  empty         | " ()"                  | ""
+  only_hash     | " (#)"                 | ""
+  two_hashes    | " (##1)"               | ""
+  signed        | " (-1)"                | ""
+  padded        | " ( 1 )"               | ""
+  nested        | " ((1))"               | ""
+  inner         | " (V.O. (1))"          | ""
+  arabic        | " (٣)"                 | ""
+}
+
+type Extensions = List<Extension> where it.size <= 3
+
+test "speakers are one person just when their names and numbers are the same" (
+  cues: List<(Person, Extensions)>,
+) {
+  var text = ".A\n", expected = List<Text>()
+  for (person, extensions) in cues {
+    text += "\n" + person.name + extensions.map(each => each.typed).join("") + "\nHello.\n"
+    expected.push_unique(person.name + extensions.map(each => each.kept).join(""))
+  }
+
+  expect break_down(script.parse(text)).scenes[0].speakers.join("|") == expected.join("|")
+}
