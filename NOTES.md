@@ -7,7 +7,7 @@
 - **Should more headings be recognized?** `int. barn` and `12 INT. BARN` aren't headings. Each becomes action or a speaker. Accepting them would also catch action such as `Ext. 204 rings.`
 - **Should a mark count inside a speech?** It does, so spoken lines such as `!?`, `@ann is me` and `.NET is down` lose their first character and end the speech, unless they're forced with `~`. Otherwise a mark would need a blank line above it.
 - **What else is a direction?** One that's typed over two lines, two on one line, and one in `（full-width）` parentheses are all printed as dialogue, unless they're forced with `^`.
-- **Who's the same person in the list?** `GUARD (1)` and `GUARD (2)` are listed as one `GUARD`, since anything in closing parentheses is an extension. Keeping them apart needs a fixed list of extensions. Turkish `@Aydın` and `AYDIN` are listed as two, since `I` is paired with `i`.
+- **Who's the same person in the list?** Turkish `@Aydın` and `AYDIN` are listed as two, since `I` is paired with `i`.
 
 ## Rules that must always hold
 1. Every word that my characters speak is printed once, in the order I typed it.
@@ -17,6 +17,7 @@
 5. When a speech runs over, the page says `(MORE)`, and the next one repeats the speaker's name.
 6. Nothing runs off the bottom or the side of a page.
 7. An unmarked line that's a heading or a transition in one place is one in every place.
+8. Speakers with different numbers are never listed as one person.
 
 ## Other rules
 - Text is printed as it's typed: nothing is put in capitals, and each typed line starts a new row. Several blank lines count as one.
@@ -31,6 +32,7 @@
 - Where it can, a page ends early so as not to part a direction from its dialogue, leave one row of a paragraph alone, or start the next page with a transition.
 - A repeated name that would take over half the page is cut short. One that already says `(CONT'D)` doesn't get another.
 - Transitions go on the right, apart from those that begin with the words `FADE IN`.
-- The list has each speaker once per scene, in order of first speech, whatever their case, spacing, curled quotes or extension. A long name's later rows are indented. The list isn't a script page, so it has no page numbers or page breaks.
+- The list has each speaker once per scene, in order of first speech, whatever their case, spacing, curled quotes or extensions other than numbers. A long name's later rows are indented. The list isn't a script page, so it has no page numbers or page breaks.
+- A name keeps all of its numbers, in order, and they're compared as they're written, so `(1)`, `(01)` and `(#1)` are three people. Invisible characters in a number are left out.
 - Tabs and form feeds become spaces. Other control characters, apart from line breaks, become U+FFFD.
 - A screenplay with no text prints nothing.

@@ -74,7 +74,7 @@ spec fn numbered_entries(all: [Scene]) -> [u8] {
   numbered_entries(all[..all.size - 1]) + number + entry(last.heading, last.speakers)
 }
 
-spec fn entry(heading: [u8], speakers: [Str]) -> [u8] {
+spec fn entry(heading: [u8], speakers: [Text]) -> [u8] {
   visible(heading)
     + if speakers.is_empty() {
       visible("(nobody speaks)")
@@ -222,7 +222,7 @@ fn speaker_list(lines: [Line]) -> Text {
   text
 }
 
-fn list_entry(number: Str, heading: Str, speakers: [Str]) -> Text {
+fn list_entry(number: Str, heading: Str, speakers: [Text]) -> Text {
   claim visible(result) == visible(number) + entry(heading, speakers)
 
   margin = " ".repeat(number.size + 2)

@@ -4,10 +4,10 @@ import ./script { Line }
 import ./shapes
 
 // `speakers` has each name once, in the order in which they first speak.
-pub data Scene { heading: Str, speakers: List<Str> }
+pub data Scene { heading: Str, speakers: List<Text> }
 
 // `opening` is those who speak before the first heading, such as a voice over a black screen.
-pub data Breakdown { opening: List<Str>, scenes: List<Scene> }
+pub data Breakdown { opening: List<Text>, scenes: List<Scene> }
 
 // The positions of the headings, among the first `count` lines.
 spec fn headings(lines: [Line], count: Int) -> [Int] {
@@ -19,7 +19,7 @@ spec fn until_heading(lines: [Line]) -> [Line] {
 }
 
 // Those who speak in `lines`, in the order in which they first do.
-spec fn cast(lines: [Line]) -> [Str] {
+spec fn cast(lines: [Line]) -> [Text] {
   // Nobody is left out, made up or listed twice.
   claim every line in lines {
     line.kind != :speaker or any name in result { is_same_person(name, name_in(line)) }
@@ -40,8 +40,12 @@ spec fn cast(lines: [Line]) -> [Str] {
   if is_new { before + [name_in(last)] } else { before }
 }
 
-spec fn name_in(line: Line) -> Str {
-  if shapes.bare_name(line.text) returns _ { shapes.bare_name(line.text) } else { line.text }
+spec fn name_in(line: Line) -> Text {
+  if shapes.numbered_name(line.text) returns _ {
+    shapes.numbered_name(line.text)
+  } else {
+    line.text
+  }
 }
 
 spec fn is_same_person(a: Str, b: Str) -> Bool { key_of(a) == key_of(b) }
@@ -76,10 +80,10 @@ pub fn break_down(lines: [Line]) -> Breakdown {
   Breakdown { opening: speakers_until_heading(lines), scenes }
 }
 
-fn speakers_until_heading(lines: [Line]) -> List<Str> {
+fn speakers_until_heading(lines: [Line]) -> List<Text> {
   claim result == cast(until_heading(lines))
 
-  var names = List<Str>(), seen = Set<Text>()
+  var names = List<Text>(), seen = Set<Text>()
   for at, line in lines {
     invariant names == cast(lines[..at]) and every i in 0..at { lines[i].kind != :heading }
     invariant every name in names { seen.has(key_of(name)) }
@@ -89,7 +93,7 @@ fn speakers_until_heading(lines: [Line]) -> List<Str> {
 
     if line.kind == :heading { break }
     if line.kind != :speaker { continue }
-    name = shapes.bare_name(line.text)
+    name = shapes.numbered_name(line.text)
     if seen.add(person_key(name)) { names.push(name) }
   }
 

@@ -231,7 +231,7 @@ fn last_parentheses_start(text: Str) -> Int? {
 }
 
 // Returns a speaker's name without extensions such as "(V.O.)" and "(cont'd)".
-pub fn bare_name(speaker: Str) -> Str {
+fn bare_name(speaker: Str) -> Str {
   spec has_extension = speaker.cut_last(')').1 is some(after) and not shows(after)
   claim has_extension or result == speaker
 
@@ -242,4 +242,26 @@ pub fn bare_name(speaker: Str) -> Str {
   }
 
   name
+}
+
+// Returns a speaker's name with its numbers, as in "GUARD (2)", but without other extensions.
+pub fn numbered_name(speaker: Str) -> Text {
+  claim result.starts_with(bare_name(speaker))
+  claim if bare_name(speaker) == speaker { result == speaker }
+
+  name = bare_name(speaker)
+  var rest = speaker, numbers = List<Text>()
+  while rest.size > name.size and last_parentheses_start(rest) is some(start) {
+    extension = as_seen(rest[start..])
+    if is_number(extension) { numbers.push(" " + extension) }
+    rest = unicode.trim(rest[..start])
+  }
+
+  numbers.reverse()
+  name + numbers.join("")
+}
+
+fn is_number(extension: Str) -> Bool {
+  digits = extension.trim_prefix("(").trim_prefix("#").trim_suffix(")")
+  not digits.is_empty() and digits.bytes.all(byte => byte.is_digit())
 }

@@ -102,3 +102,8 @@ test "a line's shape doesn't depend on what can't be seen around its words" (
   space = unseen(gap) + each(" ", "\u{a0}")
   expect shape(unseen(front) + line.replace(" ", space) + unseen(back)) == expected
 }
+
+test "a name that's in parentheses itself is kept once" {
+  expect numbered_name("(1)") == "(1)"
+  expect numbered_name("(VOICE) (O.S.)(2)") == "(VOICE) (2)"
+}
