@@ -27,3 +27,26 @@ expect_checksum '2813261235 2331446'
 { repeat "$man$joiner" 99999; repeat "$man" 1; echo; } > in
 format_quickly 'joined emoji'
 expect_checksum '3152724873 707313'
+
+# Long runs of whatever may be read again for each row or page: letters, words, spaces, extensions,
+# and each way to make one endless grapheme. Each is tried as every kind of line.
+accent='\314\201'
+vowel_sign='\340\244\203'
+jamo='\341\204\200'
+conjunct='\340\244\225\340\245\215'
+skin_tone='\360\237\217\275'
+flag_letter='\360\237\207\246'
+{ repeat a 1000000; echo; } > speech
+for unit in A 'A ' ' ' '(1)' '(A)' ')' "$accent" "$vowel_sign" "$jamo" "$conjunct" "$skin_tone" \
+  "$flag_letter" "$man$joiner"; do
+  # The letters in front get a name cut short. Else one that takes no room is on every page in full.
+  { repeat A 200; repeat "$unit" $((1000000 / $(printf "$unit" | wc -c))); echo '(V.O.)'; } > line
+  for mark in . ! @ '~' '^' '>'; do
+    { printf 'ANN\nHello.\n%s' "$mark"; cat line speech; } > in
+    format_quickly "$mark$unit" --lines 6
+  done
+done
+
+# A name that's repeated in full, over a speech of many lines.
+{ printf A; repeat ' ' 2000000; echo B; yes 'a' | head -n 500000; } > in
+format_quickly 'a name with a wide gap' --lines 6
