@@ -61,6 +61,11 @@ pub spec fn is_in_column(row: Row) -> Bool {
     and (row.kind == :transition or (row.kind == :dialogue) == (row.indent == 10))
 }
 
+// One person's speech never runs into another's, since a name comes between them.
+pub spec fn are_speeches_apart(rows: [Row]) -> Bool {
+  every i in 1..rows.size { script.may_adjoin(rows[i - 1].speaker, rows[i].speaker) }
+}
+
 pub fn lay_out(lines: [Line]) -> List<Row> {
   // Every word of every kind of line is in the rows once, in order.
   claim words_in_rows(result) == words_in_lines(lines)
@@ -74,8 +79,22 @@ pub fn lay_out(lines: [Line]) -> List<Row> {
     every row in result { is_unbroken(row.text, row.speaker) }
   }
 
+  // Speeches that are apart stay apart.
+  claim if script.are_speeches_apart(lines) { are_speeches_apart(result) }
+
   var rows = List<Row>()
-  for line in lines { rows.append(rows_of(line)) }
+  for at, line in lines {
+    invariant if script.are_speeches_apart(lines) {
+      are_speeches_apart(rows)
+        and if at == 0 {
+          rows.is_empty()
+        } else {
+          rows.size > 0 and rows[rows.size - 1].speaker == lines[at - 1].speaker
+        }
+    }
+
+    rows.append(rows_of(line))
+  }
 
   rows
 }
@@ -85,6 +104,7 @@ fn rows_of(line: Line) -> List<Row> {
     == as_words(line.kind, line.speaker, words_in_column(line.text, column(line.kind).width))
   claim spoken_in_rows(result) == if_spoken(line.kind, words_in_column(line.text, 35))
   claim every row in result { row.kind == line.kind and row.speaker == line.speaker }
+  claim if shapes.begins_with_word(line.text) { result.size > 0 }
   claim every row in result {
     is_in_column(row) and (line.text.has('\n') or not row.text.has('\n'))
   }

@@ -73,6 +73,8 @@ spec fn is_cut_short(row: [u8], name: [u8]) -> Bool {
 }
 
 pub fn paginate(rows: [Row], height: Height) -> List<Page> {
+  proved require layout.are_speeches_apart(rows)
+
   // Every row is on one page, in order.
   claim result.flat_map(page => page.rows) == rows
 
@@ -117,8 +119,12 @@ pub fn paginate(rows: [Row], height: Height) -> List<Page> {
   // A page that starts inside someone's speech repeats that name, and no other page repeats one.
   claim every page in result { repeats(page.repeated_name, page.rows[0].speaker, height) }
 
-  var pages = List<Page>(), start = 0
+  var pages = List<Page>(), start = 0, name = repeated_name(rows.first()?.speaker, height)
   while start < rows.size {
+    invariant if start < rows.size {
+      name.size <= height / 2 and repeats(name, rows[start].speaker, height)
+    }
+
     invariant if start < rows.size and pages.last() is some(last) {
       (last.footer == :more) == (rows[start].speaker is not none)
         and if rows_end_on_label(last) {
@@ -142,19 +148,43 @@ pub fn paginate(rows: [Row], height: Height) -> List<Page> {
         }
     }
 
-    page = first_page(rows[start..], height)
-    start += page.rows.size
+    page = first_page(rows[start..], name, height)
+    end = start + page.rows.size
+
+    // A name may be as long as its speech, so it's neither wrapped nor compared for each page.
+    if end < rows.size and not is_one_speech(rows[start..=end]) {
+      name = repeated_name(rows[end].speaker, height)
+    }
+
     pages.push(page)
+    start = end
   }
 
   pages
 }
 
-fn first_page(rows: [Row], height: Height) -> Page {
-  require rows.size > 0
+fn is_one_speech(rows: [Row]) -> Bool {
+  claim if result and layout.are_speeches_apart(rows) {
+    every row in rows { row.speaker == rows[0].speaker }
+  }
+
+  for at, row in rows {
+    invariant if layout.are_speeches_apart(rows) {
+      every done in rows[..at] { done.speaker is not none and done.speaker == rows[0].speaker }
+    }
+
+    if row.speaker is none { return false }
+  }
+
+  true
+}
+
+fn first_page(rows: [Row], name: [Text], height: Height) -> Page {
+  from rows
+  require rows.size > 0, name.size <= height / 2
   claim 0 < result.rows.size <= rows.size and result.rows == rows[..result.rows.size]
   claim lines_on(result) <= height and result.footer == footer_at(rows, result.rows.size)
-  claim repeats(result.repeated_name, rows[0].speaker, height)
+  claim result.repeated_name == name
   claim if result.rows.size < rows.size and rows_end_on_label(result) {
     (every row in result.rows { is_heading_or_name(row) })
       and only_labels_fit(rows, height - result.repeated_name.size)
@@ -164,7 +194,6 @@ fn first_page(rows: [Row], height: Height) -> Page {
     every row in result.rows { is_lead_in(row) }
   }
 
-  name = repeated_name(rows[0].speaker, height)
   end = best_end(rows, room: height - name.size)
   Page { repeated_name: name, rows: rows[..end], footer: footer_at(rows, end) }
 }

@@ -69,3 +69,8 @@ test "a name that's cut short keeps its letters whole" {
   expect repeated_name("e\u{301}".repeat(200), 6) == ["e\u{301}".repeat(26) + "... (CONT'D)"]
   expect repeated_name("a" + "你".repeat(200), 6) == ["a" + "你".repeat(12) + "... (CONT'D)"]
 }
+
+test "a page that ends one speech and begins another is followed by the second name" {
+  expect paged("ANN\n1\n2\n3\n4\n5\n6\n7\n8\n9\n10\n@BOB\n1\n2\n3\n4\n5\n6", 10)
+    == ["ANN|1|2|3|4|5|6|7|8|(MORE)", "ANN (CONT'D)|9|10|BOB|1|2|3|4|(MORE)", "BOB (CONT'D)|5|6"]
+}

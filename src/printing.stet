@@ -96,6 +96,7 @@ spec fn passes_for_dialogue(row: Row) -> Bool { row.kind == :transition and row.
 
 spec fn has_lookalike(lines: [Line], height: Height) -> Bool {
   lines.size <= 1 << 48
+    and script.are_speeches_apart(lines)
     and typeset(lines, height) returns _
     and any row in typeset(lines, height).flat_map(page => page.rows) { passes_for_dialogue(row) }
 }
@@ -134,6 +135,7 @@ pub fn screenplay(text: Str, height: Height, only: Part?) -> Text {
 }
 
 fn script_pages(lines: [Line], height: Height) -> Text {
+  proved require script.are_speeches_apart(lines)
   claim result == text_of(sheets(typeset(lines, height)))
   claim if (every line in lines { is_unbroken(line.text, line.speaker) })
       and not has_lookalike(lines, height) {
@@ -160,6 +162,7 @@ fn script_pages(lines: [Line], height: Height) -> Text {
 }
 
 fn typeset(lines: [Line], height: Height) -> List<Page> {
+  proved require script.are_speeches_apart(lines)
   claim result == pages.paginate(layout.lay_out(lines), height)
 
   // Every word is on the pages once, in order, with its own kind and speaker.

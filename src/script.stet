@@ -14,6 +14,16 @@ pub spec fn is_unbroken(text: Str, speaker: Str?) -> Bool {
   not text.has('\n') and if speaker is some(name) { not name.has('\n') }
 }
 
+// Whether there's something to print between one person's speech and another's.
+pub spec fn are_speeches_apart(lines: [Line]) -> Bool {
+  (every line in lines { shapes.begins_with_word(line.text) })
+    and every i in 1..lines.size { may_adjoin(lines[i - 1].speaker, lines[i].speaker) }
+}
+
+pub spec fn may_adjoin(above: Str?, below: Str?) -> Bool {
+  above is none or below is none or above == below
+}
+
 // Whether a line belongs below a speaker's name. Here and below, a blank line's kind is none.
 fn is_speech(kind: Kind?) -> Bool { kind == :dialogue or kind == :direction }
 
@@ -33,6 +43,7 @@ pub fn parse(text: Str) -> List<Line> {
   }
 
   claim every line in result { is_unbroken(line.text, line.speaker) }
+  claim are_speeches_apart(result)
 
   // Dialogue and directions belong to the nearest name above, if there's only speech in between.
   claim every i in 0..result.size {

@@ -21,7 +21,9 @@ pub type Shape =
   | plain
 
 // `text` is the line without its mark, or the spaces around it.
-pub data TypedLine { shape: Shape, text: Str }
+pub data TypedLine { shape: Shape, text: Str } where shape == :blank or begins_with_word(text)
+
+pub fn begins_with_word(text: Str) -> Bool { text.size > 0 and text[0] != ' ' }
 
 const heading_openers: List<Text> = ["INT", "EXT", "INT/EXT", "EXT/INT", "I/E"]
 const opener_ends = ascii_set(". ")
