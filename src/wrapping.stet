@@ -141,6 +141,23 @@ pub fn fitting_size(text: Str, width: Int) -> Int {
   require width >= 2, text.size > 0
   claim 0 < result <= text.size
 
+  // One grapheme may go on for thousands of rows, so look only as far as it takes to fill this one.
+  var reach = first_reach
+  loop {
+    front = text.first_bytes(reach)
+    size = graphemes_that_fit(front, width)
+    if size < front.size or front.size == text.size { return size }
+    reach *= 2
+  }
+}
+
+// How many bytes to look at first. This holds most rows, and only affects the speed.
+const first_reach = 256
+
+fn graphemes_that_fit(text: Str, width: Int) -> Int {
+  require width >= 2, text.size > 0
+  claim 0 < result <= text.size
+
   var end = 0, columns = 0
   for grapheme in unicode.graphemes(text) {
     columns += unicode.display_width(grapheme)

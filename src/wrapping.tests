@@ -56,3 +56,54 @@ test "only a word that's too wide is cut, at the column's edge" (
   text = words.join("  ")
   expect wrap(text, width).flat_map(row => row.words().map(word => "{word}")) == expected
 }
+
+// What graphemes of any length are made of.
+table Joinable | text: Str {
+  letter       | "a"
+  accent       | "\u{301}"
+  vowel_sign   | "\u{903}"
+  jamo         | "\u{1100}"
+  conjunct     | "\u{915}\u{94d}"
+  prefix       | "\u{600}"
+  man          | "👨"
+  joined_man   | "👨\u{200d}"
+  joined_heart | "❤\u{fe0f}\u{200d}"
+  joiner       | "\u{200d}"
+  selector     | "\u{fe0f}"
+  skin_tone    | "🏽"
+  flag_letter  | "🇦"
+}
+
+type RunLength = Int where 1 <= it <= 200
+type Runs = List<(Joinable, RunLength)> where it.size <= 6
+
+// A slow model of `fitting_size`, which measures each grapheme to its very end.
+fn fitting_size_slowly(text: Str, width: Int) -> Int {
+  graphemes = unicode.graphemes(text).list()
+  pieces: List<Text> = if unicode.display_width(graphemes[0]) > width {
+    graphemes[0].char_list().map(char => "{char}")
+  } else {
+    graphemes.map(grapheme => "{grapheme}")
+  }
+
+  var size = 0, columns = 0
+  for piece in pieces {
+    columns += unicode.display_width(piece)
+    if columns <= width { size += piece.size }
+  }
+
+  size
+}
+
+test "a word is cut as if all of it were measured, however long its graphemes" (
+  runs: Runs,
+  width: Width,
+) {
+  word = runs.map(((part, length)) => part.text.repeat(length)).join("")
+  var rest = word[..]
+  while not rest.is_empty() {
+    size = fitting_size(rest, width)
+    expect size == fitting_size_slowly(rest, width)
+    rest = rest[size..]
+  }
+}
