@@ -21,6 +21,10 @@ test "a single grapheme that's too wide is cut" {
   expect wrap("\u{1100}".repeat(3), 4) == ["\u{1100}\u{1100}", "\u{1100}"]
 }
 
+test "a piece of a grapheme leaves room for an emoji that's wider than its parts" {
+  expect wrap("❤\u{fe0f}" + "\u{903}".repeat(4), 4) == ["❤\u{fe0f}\u{903}\u{903}", "\u{903}\u{903}"]
+}
+
 type Width = Int where 8 <= it <= 40
 type WordSize = Int where 1 <= it <= 8
 
