@@ -81,6 +81,12 @@ table Joinable | text: Str {
 type RunLength = Int where 1 <= it <= 200
 type Runs = List<(Joinable, RunLength)> where it.size <= 6
 
+test "every piece of a grapheme fits, whatever it begins with" (runs: Runs, width: Width) {
+  start = each("", "❤", "❤\u{fe0f}", "1\u{fe0f}\u{20e3}", "☝🏽", "🇦🇧")
+  word = start + runs.map(((part, length)) => part.text.repeat(length)).join("")
+  for row in wrap(word, width) { expect unicode.display_width(row) <= width }
+}
+
 // A slow model of `fitting_size`, which measures each grapheme to its very end.
 fn fitting_size_slowly(text: Str, width: Int) -> Int {
   graphemes = unicode.graphemes(text).list()
