@@ -174,12 +174,15 @@ fn graphemes_that_fit(text: Str, width: Int) -> Int {
 // A letter can carry any number of marks that take up room, so even one grapheme may be too wide.
 // Returns how many of its bytes fit.
 fn bytes_that_fit(grapheme: Str, width: Int) -> Int {
-  var end = 0, columns = 0
+  var end = 0, end_before = 0, columns = 0
   for char in grapheme.chars {
-    columns += unicode.char_width(char)
+    char_width = unicode.char_width(char)
+    columns += char_width
     if columns > width { break }
+    if char_width > 0 { end_before = end }
     end += char.utf8_size()
   }
 
-  end
+  // An emoji such as a heart with U+FE0F is a column wider than its characters are apart.
+  if end_before > 0 and unicode.display_width(grapheme[..end]) > width { end_before } else { end }
 }

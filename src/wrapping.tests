@@ -102,7 +102,11 @@ fn fitting_size_slowly(text: Str, width: Int) -> Int {
     if columns <= width { size += piece.size }
   }
 
-  size
+  if unicode.display_width(text[..size]) <= width { return size }
+
+  // Give back the last character that takes up room, and any that follow it.
+  (shown, _) = unicode.split_suffix_where(text[..size], char => unicode.char_width(char) == 0)
+  unicode.char_indices(shown).list()[shown.char_count() - 1].0
 }
 
 test "a word is cut as if all of it were measured, however long its graphemes" (
