@@ -1,13 +1,7 @@
 # Notes
 
 ## Open questions
-- **May an acting direction stand between a name and its dialogue?** SPEC.md says that dialogue follows a speaker "directly". Scripts put `(softly)` there all the time, so directions are allowed in between. A line in capitals with only directions below it is action.
-- **What if a page can't avoid ending on a heading or a name?** A draft may stop at one, and an outline may have a whole page of them. Nothing is dropped or refused: the page is closed by `(END OF SCRIPT)`, by `(CONTINUED)`, or within a speech by `(MORE)`.
-- **Does a forced speaker who says nothing speak in the scene?** They're listed, since the writer said that they're a speaker.
-- **Should more headings be recognized?** `int. barn` and `12 INT. BARN` aren't headings. Each becomes action or a speaker. Accepting them would also catch action such as `Ext. 204 rings.`
-- **Should a mark count inside a speech?** It does, so spoken lines such as `!?`, `@ann is me` and `.NET is down` lose their first character and end the speech, unless they're forced with `~`. Otherwise a mark would need a blank line above it.
-- **What else is a direction?** One that's typed over two lines, two on one line, and one in `（full-width）` parentheses are all printed as dialogue, unless they're forced with `^`.
-- **Who's the same person in the list?** Turkish `@Aydın` and `AYDIN` are listed as two, since `I` is paired with `i`.
+- **Is `( 1 )` or `(# 1)` a number?** A number is only digits, perhaps after a `#`, so a pair with a space in it comes off like any extension. `GUARD ( 1 )` and `GUARD ( 2 )` are then listed as one `GUARD`.
 
 ## Rules that must always hold
 1. Every word that my characters speak is printed once, in the order I typed it.

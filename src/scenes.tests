@@ -24,6 +24,7 @@ test "names that are nearly the same are different speakers" {
     ("GUARD 1", "GUARD 2"),
     ("JO ANN", "JOANN"),
     ("RENE", "RENÉ"),
+    ("GUARD (1)", "GUARD (01)"),
     ("COP (TALL) ONE", "COP (TALL) TWO"),
   )
   lines = script.parse(".A\n{one}\n1\n\n{other}\n2")

@@ -110,3 +110,25 @@ test "a transition that begins with a number is one in a speech too" {
   expect kinds_of("Rain.\n.45 CUT TO:") == "action transition"
   expect kinds_of("ANN\nNo.\n.45 CUT TO:") == "speaker dialogue transition"
 }
+
+test "each limit in README.md has its way round" {
+  (text, as_typed, marked, as_marked) = each(
+    ("ANN\n(nods)", "action action", "@ANN\n(nods)", "speaker direction"),
+    ("int. barn", "action", ".int. barn", "heading"),
+    ("12 INT. BARN\nRain.", "speaker dialogue", ". 12 INT. BARN\nRain.", "heading action"),
+    ("Rain.\n.1984", "action action", "Rain.\n. 1984", "action heading"),
+    (".38 SPECIAL", "heading", "! .38 SPECIAL", "action"),
+    ("ANN\nGIVE IT TO:", "action transition", "ANN\n~GIVE IT TO:", "speaker dialogue"),
+    ("ANN\n.NET is down", "action heading", "ANN\n~.NET is down", "speaker dialogue"),
+    ("ANN\n!?", "action action", "ANN\n~!?", "speaker dialogue"),
+    (
+      "@ANN\n(to\nBob)",
+      "speaker dialogue dialogue",
+      "@ANN\n^(to\n^Bob)",
+      "speaker direction direction",
+    ),
+    ("@ANN\n(up) (loud)", "speaker dialogue", "@ANN\n^(up) (loud)", "speaker direction"),
+    ("@ANN\n（笑）", "speaker dialogue", "@ANN\n^（笑）", "speaker direction"),
+  )
+  expect kinds_of(text) == as_typed and kinds_of(marked) == as_marked
+}
