@@ -174,6 +174,9 @@ fn graphemes_that_fit(text: Str, width: Int) -> Int {
 // A letter can carry any number of marks that take up room, so even one grapheme may be too wide.
 // Returns how many of its bytes fit.
 fn bytes_that_fit(grapheme: Str, width: Int) -> Int {
+  require width >= 2, grapheme.size > 0
+  claim 0 < result <= grapheme.size
+
   var end = 0, end_before = 0, columns = 0
   for char in grapheme.chars {
     char_width = unicode.char_width(char)
