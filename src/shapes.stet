@@ -67,6 +67,7 @@ pub fn read_lines(lines: [Str]) -> List<TypedLine> {
   claim every i in 0..lines.size { lines[i].has('\n') or not result[i].text.has('\n') }
 
   var typed = List<TypedLine>()
+  typed.reserve(lines.size)
   for at, line in lines {
     typed.push(read_line(line, opens_paragraph: at == 0 or typed[at - 1].shape == :blank))
   }
@@ -259,8 +260,9 @@ pub fn numbered_name(speaker: Str) -> Text {
     rest = unicode.trim(rest[..start])
   }
 
-  numbers.reverse()
-  name + numbers.join("")
+  var numbered: Text = name
+  for number in reverse numbers { numbered += number }
+  numbered
 }
 
 fn is_number(extension: Str) -> Bool {
