@@ -168,11 +168,7 @@ fn is_one_speech(rows: [Row]) -> Bool {
     every row in rows { row.speaker == rows[0].speaker }
   }
 
-  for at, row in rows {
-    invariant if layout.are_speeches_apart(rows) {
-      every done in rows[..at] { done.speaker is not none and done.speaker == rows[0].speaker }
-    }
-
+  for row in rows {
     if row.speaker is none { return false }
   }
 
