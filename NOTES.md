@@ -1,17 +1,19 @@
 # Notes
 
 ## Open questions
-- **Is `( 1 )` or `(# 1)` a number?** A number is only digits, perhaps after a `#`, so a pair with a space in it comes off like any extension. `GUARD ( 1 )` and `GUARD ( 2 )` are then listed as one `GUARD`.
+None.
 
 ## Rules that must always hold
-1. Every word that my characters speak is printed once, in the order I typed it.
+1. Every word that my characters speak is printed once, in the order I typed it. In sides, that's every word of the scenes that are kept.
 2. A line in capitals is a speaker only when dialogue follows it directly, unless I force it.
 3. When I mark a line, it's what I said it is.
-4. No page ends on a scene heading or a speaker's name.
+4. No page ends on a scene heading or a speaker's name, in numbered pages and in sides too.
 5. When a speech runs over, the page says `(MORE)`, and the next one repeats the speaker's name.
-6. Nothing runs off the bottom or the side of a page.
+6. Nothing runs off the bottom or the side of a page, in numbered pages and in sides too.
 7. An unmarked line that's a heading or a transition in one place is one in every place.
 8. Speakers with different numbers are never listed as one person.
+9. My sides have every row of every scene that I speak in, once, in order, and no row of any other scene.
+10. Each row in my sides has the same page number as in the whole script printed with the same other options.
 
 ## Other rules
 - Text is printed as it's typed: nothing is put in capitals, and each typed line starts a new row. Several blank lines count as one.
@@ -26,7 +28,12 @@
 - Where it can, a page ends early so as not to part a direction from its dialogue, leave one row of a paragraph alone, or start the next page with a transition.
 - A repeated name that would take over half the page is cut short. One that already says `(CONT'D)` doesn't get another.
 - Transitions go on the right, apart from those that begin with the words `FADE IN`.
-- The list has each speaker once per scene, in order of first speech, whatever their case, spacing, curled quotes or extensions other than numbers. A long name's later rows are indented. The list isn't a script page, so it has no page numbers or page breaks.
+- The list has each speaker once per scene, in order of first speech, whatever their case, spacing, curled quotes or extensions other than numbers. A long name's later rows are indented. The list isn't a script page, so it has no page number of its own, and no page breaks.
 - A name keeps all of its numbers, in order, and they're compared as they're written, so `(1)`, `(01)` and `(#1)` are three people. Invisible characters in a number are left out.
 - Tabs and form feeds become spaces. Other control characters, apart from line breaks, become U+FFFD.
 - A screenplay with no text prints nothing.
+- With `--numbered`, a heading wraps in what its number leaves of the 60 columns, and its later rows line up under its own first character. Pages then break by the usual rules.
+- What comes before the first heading has no number. It has an entry in the list only if someone speaks there, or there's no heading at all.
+- In sides, what's left of a page moves up, with no blank line above its first row and one between two scenes. A page with nothing left isn't printed, and gets no form feed.
+- In sides, a repeated name stays just when the speech below it does, and a footer just when the row above it does. So `(CONTINUED)` may close the last page.
+- If several names that are given to `--sides` speak nowhere, each gets a line on standard error, as it was typed.
