@@ -14,6 +14,7 @@ pub data Row {
   indent: Int,
   is_spaced: Bool,  // whether there's a blank line above it, unless it's first on its page
   speaker: Str?,    // for dialogue or a direction, the name at the top of its speech
+  scene: Int,
 }
 
 pub data Column { indent: Int, width: Int }
@@ -37,21 +38,22 @@ spec fn if_spoken(kind: Kind, texts: [[u8]]) -> [[u8]] {
   if kind == :dialogue { texts } else { [] }
 }
 
-// A word, with the kind of line that it's in and the name that it's spoken under.
-pub spec data Word { kind: Kind, speaker: Str?, text: [u8] }
+// A word, with the kind of line that it's in, the name that it's spoken under and its scene.
+pub spec data Word { kind: Kind, speaker: Str?, scene: Int, text: [u8] }
 
-pub spec fn words_in_lines(lines: [Line]) -> [Word] {
-  lines.flat_map(
-    line => as_words(line.kind, line.speaker, words_in_column(line.text, column(line.kind).width))
-  )
+pub spec fn words_in_lines(lines: [Line]) -> [Word] { lines.flat_map(line => words_in_line(line)) }
+
+spec fn words_in_line(line: Line) -> [Word] {
+  texts = words_in_column(line.text, column(line.kind).width)
+  as_words(line.kind, line.speaker, line.scene, texts)
 }
 
 pub spec fn words_in_rows(rows: [Row]) -> [Word] {
-  rows.flat_map(row => as_words(row.kind, row.speaker, words(row.text)))
+  rows.flat_map(row => as_words(row.kind, row.speaker, row.scene, words(row.text)))
 }
 
-spec fn as_words(kind: Kind, speaker: Str?, texts: [[u8]]) -> [Word] {
-  texts.map(text => Word { kind, speaker, text })
+spec fn as_words(kind: Kind, speaker: Str?, scene: Int, texts: [[u8]]) -> [Word] {
+  texts.map(text => Word { kind, speaker, scene, text })
 }
 
 // Dialogue starts at column 10, and nothing else does, unless it's a transition that reaches there.
@@ -100,8 +102,7 @@ pub fn lay_out(lines: [Line]) -> List<Row> {
 }
 
 fn rows_of(line: Line) -> List<Row> {
-  claim words_in_rows(result)
-    == as_words(line.kind, line.speaker, words_in_column(line.text, column(line.kind).width))
+  claim words_in_rows(result) == words_in_line(line)
   claim spoken_in_rows(result) == if_spoken(line.kind, words_in_column(line.text, 35))
   claim every row in result { row.kind == line.kind and row.speaker == line.speaker }
   claim if shapes.begins_with_word(line.text) { result.size > 0 }
@@ -116,7 +117,7 @@ fn rows_of(line: Line) -> List<Row> {
   texts = wrapping.wrap(line.text, column(line.kind).width)
   for at, text in texts {
     invariant words_in_rows(rows)
-      == as_words(line.kind, line.speaker, texts[..at].flat_map(row => words(row)))
+      == as_words(line.kind, line.speaker, line.scene, texts[..at].flat_map(row => words(row)))
     invariant spoken_in_rows(rows) == if_spoken(line.kind, texts[..at].flat_map(row => words(row)))
 
     rows.push(Row {
@@ -125,6 +126,7 @@ fn rows_of(line: Line) -> List<Row> {
       indent: indent_of(line.kind, text, is_on_right, is_first: at == 0),
       is_spaced: line.is_spaced and at == 0,
       speaker: line.speaker,
+      scene: line.scene,
     })
   }
 

@@ -37,7 +37,7 @@ test "only the first row of a line has a blank line above it" {
 
 test "no row runs off the side" (kind: Kind, word: Text, count: u8) {
   text = word.repeat(count)
-  for row in rows_of(Line { kind, text, is_spaced: true, speaker: none }) {
+  for row in rows_of(Line { kind, text, is_spaced: true, speaker: none, scene: 1 }) {
     expect 0 <= row.indent <= page_width - unicode.display_width(row.text)
   }
 }
@@ -66,4 +66,9 @@ test "all of a transition is on the side that its first words give it" (
   for row in lay_out(script.parse(text)) {
     expect row.indent == if first.is_on_left { 0 } else { 60 - unicode.display_width(row.text) }
   }
+}
+
+test "a row is in the scene of the nearest heading above it" {
+  text = "a\n\n.{"A ".repeat(40)}\nANN\n1\nCUT TO:\n.B\n.B\nb"
+  expect lay_out(script.parse(text)).map(row => row.scene) == [0, 1, 1, 1, 1, 1, 2, 3, 3]
 }

@@ -7,6 +7,7 @@ pub data Line {
   text: Str,
   is_spaced: Bool,  // whether it's printed with a blank line above it
   speaker: Str?,    // for dialogue or a direction, the name at the top of its speech
+  scene: Int,       // the number of its scene, which is 0 before the first heading
 }
 
 // A line break in either would print text outside its column.
@@ -57,9 +58,14 @@ pub fn parse(text: Str) -> List<Line> {
       }
   }
 
+  // A scene runs from its heading to just before the next one.
+  claim every i in 0..result.size {
+    result[i].scene == result[..i + 1].count(line => line.kind == :heading)
+  }
+
   typed = shapes.read_lines(text.lines())
   kinds = classify(typed.map(line => line.shape))
-  var lines = List<Line>()
+  var lines = List<Line>(), scene = 0
   for at, line in typed {
     invariant lines.size == not_blank(typed, at).size
     invariant every i, from in not_blank(typed, at) {
@@ -69,7 +75,9 @@ pub fn parse(text: Str) -> List<Line> {
     kind = kinds[at] else continue
     above = if at > 0 { kinds[at - 1] } else { none }
     speaker = if is_speech(kind) { current_speaker(lines.last()) } else { none }
-    lines.push(Line { kind, text: line.text, is_spaced: not is_joined(above, kind), speaker })
+    if kind == :heading { scene += 1 }
+    is_spaced = not is_joined(above, kind)
+    lines.push(Line { kind, text: line.text, is_spaced, speaker, scene })
   }
 
   lines

@@ -44,7 +44,7 @@ test "a mark overrides the context" {
 
 test "forced dialogue carries a speech over a blank line, but not over action" {
   expect parse("ANN\nOne.\n\n~Two.")[2]
-    == Line { kind: :dialogue, text: "Two.", is_spaced: true, speaker: "ANN" }
+    == Line { kind: :dialogue, text: "Two.", is_spaced: true, speaker: "ANN", scene: 0 }
   expect parse("ANN\nOne.\n\nRain.\n\n~Two.")[3].speaker is none
 }
 
