@@ -15,6 +15,7 @@ pub data Row {
   is_spaced: Bool,  // whether there's a blank line above it, unless it's first on its page
   speaker: Str?,    // for dialogue or a direction, the name at the top of its speech
   scene: Int,
+  has_number: Bool,  // whether the scene's number is printed in place of the indent
 }
 
 pub data Column { indent: Int, width: Int }
@@ -41,12 +42,17 @@ spec fn if_spoken(kind: Kind, texts: [[u8]]) -> [[u8]] {
 // A word, with the kind of line that it's in, the name that it's spoken under and its scene.
 pub spec data Word { kind: Kind, speaker: Str?, scene: Int, text: [u8] }
 
-pub spec fn words_in_lines(lines: [Line]) -> [Word] { lines.flat_map(line => words_in_line(line)) }
+pub spec fn words_in_lines(lines: [Line], is_numbered: Bool) -> [Word] {
+  lines.flat_map(line => words_in_line(line, is_numbered))
+}
 
-spec fn words_in_line(line: Line) -> [Word] {
-  texts = words_in_column(line.text, column(line.kind).width)
+spec fn words_in_line(line: Line, is_numbered: Bool) -> [Word] {
+  taken = if is_numbered and line.kind == :heading { number_text(line.scene).size } else { 0 }
+  texts = words_in_column(line.text, column(line.kind).width - taken)
   as_words(line.kind, line.speaker, line.scene, texts)
 }
+
+pub spec fn number_text(scene: Int) -> [u8] { signed_decimal(scene) + ". " }
 
 pub spec fn words_in_rows(rows: [Row]) -> [Word] {
   rows.flat_map(row => as_words(row.kind, row.speaker, row.scene, words(row.text)))
@@ -56,11 +62,18 @@ spec fn as_words(kind: Kind, speaker: Str?, scene: Int, texts: [[u8]]) -> [Word]
   texts.map(text => Word { kind, speaker, scene, text })
 }
 
-// Dialogue starts at column 10, and nothing else does, unless it's a transition that reaches there.
+// Dialogue starts at column 10, and nothing else does, unless it's a transition that reaches there
+// or a heading whose number does.
 pub spec fn is_in_column(row: Row) -> Bool {
   row.text.size > 0
     and row.text[0] != ' '
-    and (row.kind == :transition or (row.kind == :dialogue) == (row.indent == 10))
+    and (row.kind is :transition | :heading or (row.kind == :dialogue) == (row.indent == 10))
+}
+
+// All of a heading's rows start just to the right of its number, and no other row has a number.
+pub spec fn is_lined_up(row: Row, is_numbered: Bool) -> Bool {
+  if is_numbered and row.kind == :heading { return row.indent == number_text(row.scene).size }
+  not row.has_number and (row.kind != :heading or row.indent == 0)
 }
 
 // One person's speech never runs into another's, since a name comes between them.
@@ -68,9 +81,9 @@ pub spec fn are_speeches_apart(rows: [Row]) -> Bool {
   every i in 1..rows.size { script.may_adjoin(rows[i - 1].speaker, rows[i].speaker) }
 }
 
-pub fn lay_out(lines: [Line]) -> List<Row> {
+pub fn lay_out(lines: [Line], is_numbered: Bool = false) -> List<Row> {
   // Every word of every kind of line is in the rows once, in order.
-  claim words_in_rows(result) == words_in_lines(lines)
+  claim words_in_rows(result) == words_in_lines(lines, is_numbered)
 
   // Everything that's spoken is in the rows once, in order.
   claim spoken_in_rows(result) == spoken_in_lines(lines)
@@ -80,6 +93,8 @@ pub fn lay_out(lines: [Line]) -> List<Row> {
   claim if every line in lines { is_unbroken(line.text, line.speaker) } {
     every row in result { is_unbroken(row.text, row.speaker) }
   }
+
+  claim every row in result { is_lined_up(row, is_numbered) }
 
   // Speeches that are apart stay apart.
   claim if script.are_speeches_apart(lines) { are_speeches_apart(result) }
@@ -95,14 +110,14 @@ pub fn lay_out(lines: [Line]) -> List<Row> {
         }
     }
 
-    rows.append(rows_of(line))
+    rows.append(rows_of(line, is_numbered))
   }
 
   rows
 }
 
-fn rows_of(line: Line) -> List<Row> {
-  claim words_in_rows(result) == words_in_line(line)
+fn rows_of(line: Line, is_numbered: Bool) -> List<Row> {
+  claim words_in_rows(result) == words_in_line(line, is_numbered)
   claim spoken_in_rows(result) == if_spoken(line.kind, words_in_column(line.text, 35))
   claim every row in result { row.kind == line.kind and row.speaker == line.speaker }
   claim if shapes.begins_with_word(line.text) { result.size > 0 }
@@ -110,11 +125,19 @@ fn rows_of(line: Line) -> List<Row> {
     is_in_column(row) and (line.text.has('\n') or not row.text.has('\n'))
   }
 
+  // A numbered heading has its number on its first row, and only there.
+  claim every row in result { is_lined_up(row, is_numbered) }
+  claim every i, row in result {
+    row.has_number == (is_numbered and line.kind == :heading and i == 0)
+  }
+
   var rows = List<Row>()
+  has_number = is_numbered and line.kind == :heading
+  number_width = if has_number { scene_number(line.scene).size } else { 0 }
 
   // By custom, FADE IN is the one transition that stays on the left.
   is_on_right = line.kind == :transition and not shapes.is_fade_in(line.text)
-  texts = wrapping.wrap(line.text, column(line.kind).width)
+  texts = wrapping.wrap(line.text, column(line.kind).width - number_width)
   for at, text in texts {
     invariant words_in_rows(rows)
       == as_words(line.kind, line.speaker, line.scene, texts[..at].flat_map(row => words(row)))
@@ -123,15 +146,19 @@ fn rows_of(line: Line) -> List<Row> {
     rows.push(Row {
       kind: line.kind,
       text,
-      indent: indent_of(line.kind, text, is_on_right, is_first: at == 0),
+      indent: number_width + indent_of(line.kind, text, is_on_right, is_first: at == 0),
       is_spaced: line.is_spaced and at == 0,
       speaker: line.speaker,
       scene: line.scene,
+      has_number: has_number and at == 0,
     })
   }
 
   rows
 }
+
+// What a heading begins with, in the list and on numbered pages.
+pub fn scene_number(scene: Int) -> Text { "{scene}. " }
 
 fn indent_of(kind: Kind, text: Str, is_on_right: Bool, is_first: Bool) -> Int {
   match kind {

@@ -35,9 +35,12 @@ test "only the first row of a line has a blank line above it" {
   expect lay_out(script.parse(text)).map(row => row.is_spaced) == [true, false, false]
 }
 
-test "no row runs off the side" (kind: Kind, word: Text, count: u8) {
+test "no row runs off the side" (kind: Kind, word: Text, count: u8, scene: Size) {
   text = word.repeat(count)
-  for row in rows_of(Line { kind, text, is_spaced: true, speaker: none, scene: 1 }) {
+  for row in rows_of(
+    Line { kind, text, is_spaced: true, speaker: none, scene },
+    each(false, true),
+  ) {
     expect 0 <= row.indent <= page_width - unicode.display_width(row.text)
   }
 }

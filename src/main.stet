@@ -1,4 +1,4 @@
-// screenplay [--lines N] [--only pages|speakers] [FILE]
+// screenplay [--lines N] [--only pages|speakers] [--numbered] [FILE]
 import cli
 import io
 import ./decoding
@@ -13,17 +13,20 @@ data Options {
   file: cli.FileOrDash?,     // the screenplay, or standard input if it's left out
   lines: pages.Height = 55,  // lines of script on each page
   only: printing.Part?,      // print just the pages, or just the list of speakers
+  numbered: Bool,            // number the headings on the pages
 }
 
 Options is cli.Cli { file as "FILE", only as "--only" }
 
 fn main() -> u8 {
   // What's formatted is the decoded input, and all of it is printed unless the tool says otherwise.
-  claim before printing.screenplay(text, _, _) {
+  claim before printing.screenplay(text, _, _, _) {
     any decoding.decode(_) returned decoded { text == decoded }
   }
 
-  claim every printing.screenplay(_, _, _) returned output { result != 0 or io.printed() == output }
+  claim every printing.screenplay(_, _, _, _) returned output {
+    result != 0 or io.printed() == output
+  }
 
   options = cli.read<Options>("screenplay") catch e { return cli.report(e) }
   input = io.reader_or_stdin(options.file?.path()).read_all() catch e {
@@ -37,7 +40,7 @@ fn main() -> u8 {
     )
   }
 
-  output = printing.screenplay(text, options.lines, options.only)
+  output = printing.screenplay(text, options.lines, options.only, options.numbered)
   io.with_stdout(add => add(output)) catch e {
     return io.report(3, "screenplay: the output is incomplete: {e}")
   }

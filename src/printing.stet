@@ -16,6 +16,14 @@ spec fn text_of(lines: [[u8]]) -> [u8] { lines.flat_map(line => line + ['\n']) }
 
 spec fn at_column(indent: Int, text: [u8]) -> [u8] { repeated_byte(' ', indent) + text }
 
+spec fn row_line(row: Row) -> [u8] {
+  if row.has_number {
+    layout.number_text(row.scene) + row.text
+  } else {
+    at_column(row.indent, row.text)
+  }
+}
+
 // The lines that are printed for some pages. Each after the first begins with a form feed.
 spec fn sheets(all: [Page]) -> [[u8]] {
   last = all.last() else return []
@@ -31,7 +39,7 @@ spec fn script_on(page: Page) -> [[u8]] {
   claim if page.footer is some(footer) {
     result.last() is some(line) and line.ends_with(footer.text)
   } else if page.rows.last() is some(row) {
-    result.last() == at_column(row.indent, row.text)
+    result.last() == row_line(row)
   }
 
   page.repeated_name.map(name => at_column(22, name))
@@ -44,7 +52,7 @@ spec fn row_lines(rows: [Row]) -> [[u8]] {
 
   last = rows.last() else return []
   above = row_lines(rows[..rows.size - 1])
-  line = at_column(last.indent, last.text)
+  line = row_line(last)
   if rows.size > 1 and last.is_spaced { above + [[], line] } else { above + [line] }
 }
 
@@ -92,21 +100,26 @@ spec fn spoken_on(line: [u8]) -> [[u8]] {
 }
 
 // A transition ends at the right margin, so one that's 50 columns wide starts where dialogue does.
-spec fn passes_for_dialogue(row: Row) -> Bool { row.kind == :transition and row.indent == 10 }
+// So does a heading whose number has eight digits.
+spec fn passes_for_dialogue(row: Row) -> Bool {
+  row.kind is :transition | :heading and row.indent == 10
+}
 
-spec fn has_lookalike(lines: [Line], height: Height) -> Bool {
+spec fn has_lookalike(lines: [Line], height: Height, is_numbered: Bool) -> Bool {
   lines.size <= 1 << 48
     and script.are_speeches_apart(lines)
-    and typeset(lines, height) returns _
-    and any row in typeset(lines, height).flat_map(page => page.rows) { passes_for_dialogue(row) }
+    and typeset(lines, height, is_numbered) returns _
+    and any row in typeset(lines, height, is_numbered).flat_map(page => page.rows) {
+      passes_for_dialogue(row)
+    }
 }
 
 // Returns the pages and then the list of speakers, or `only` one of them.
-pub fn screenplay(text: Str, height: Height, only: Part?) -> Text {
+pub fn screenplay(text: Str, height: Height, only: Part?, is_numbered: Bool = false) -> Text {
   spec typed = script.parse(text)
 
   // Every spoken word is printed once, in order, and nothing else is printed as dialogue.
-  claim if only == :pages and not has_lookalike(typed, height) {
+  claim if only == :pages and not has_lookalike(typed, height, is_numbered) {
     read_aloud(result) == layout.spoken_in_lines(typed)
   }
 
@@ -115,10 +128,10 @@ pub fn screenplay(text: Str, height: Height, only: Part?) -> Text {
     result.is_empty()
   } else {
     match only {
-      some(:pages) => result == text_of(sheets(typeset(typed, height)))
+      some(:pages) => result == text_of(sheets(typeset(typed, height, is_numbered)))
       some(:speakers) => visible(result) == listing(scenes.break_down(typed))
       none => {
-        front = text_of(sheets(typeset(typed, height))) + "\u{c}\n"
+        front = text_of(sheets(typeset(typed, height, is_numbered))) + "\u{c}\n"
         front.is_prefix_of(result)
           and visible(result[front.size..]) == listing(scenes.break_down(typed))
       }
@@ -128,22 +141,22 @@ pub fn screenplay(text: Str, height: Height, only: Part?) -> Text {
   lines = script.parse(text)
   if lines.is_empty() { return "" }
   match only {
-    some(:pages) => script_pages(lines, height)
+    some(:pages) => script_pages(lines, height, is_numbered)
     some(:speakers) => speaker_list(lines)
-    none => script_pages(lines, height) + new_sheet + "\n" + speaker_list(lines)
+    none => script_pages(lines, height, is_numbered) + new_sheet + "\n" + speaker_list(lines)
   }
 }
 
-fn script_pages(lines: [Line], height: Height) -> Text {
+fn script_pages(lines: [Line], height: Height, is_numbered: Bool) -> Text {
   proved require script.are_speeches_apart(lines)
-  claim result == text_of(sheets(typeset(lines, height)))
+  claim result == text_of(sheets(typeset(lines, height, is_numbered)))
   claim if (every line in lines { is_unbroken(line.text, line.speaker) })
-      and not has_lookalike(lines, height) {
+      and not has_lookalike(lines, height, is_numbered) {
     read_aloud(result) == layout.spoken_in_lines(lines)
   }
 
   var output = ""
-  all = typeset(lines, height)
+  all = typeset(lines, height, is_numbered)
   for index, page in all {
     invariant output == text_of(sheets(all[..index]))
 
@@ -161,17 +174,18 @@ fn script_pages(lines: [Line], height: Height) -> Text {
   output
 }
 
-fn typeset(lines: [Line], height: Height) -> List<Page> {
+fn typeset(lines: [Line], height: Height, is_numbered: Bool) -> List<Page> {
   proved require script.are_speeches_apart(lines)
-  claim result == pages.paginate(layout.lay_out(lines), height)
+  claim result == pages.paginate(layout.lay_out(lines, is_numbered), height)
 
   // Every word is on the pages once, in order, with its own kind and speaker.
-  claim layout.words_in_rows(result.flat_map(page => page.rows)) == layout.words_in_lines(lines)
+  claim layout.words_in_rows(result.flat_map(page => page.rows))
+    == layout.words_in_lines(lines, is_numbered)
 
   // Everything that's spoken is on the pages once, in order.
   claim layout.spoken_in_rows(result.flat_map(page => page.rows)) == layout.spoken_in_lines(lines)
 
-  pages.paginate(layout.lay_out(lines), height)
+  pages.paginate(layout.lay_out(lines, is_numbered), height)
 }
 
 fn page_text(page: Page, number: Int) -> Text {
@@ -190,11 +204,18 @@ fn page_text(page: Page, number: Int) -> Text {
     invariant text == top + text_of(row_lines(page.rows[..at]))
 
     if at > 0 and row.is_spaced { text += "\n" }
-    text += indented(row.indent, row.text)
+    text += row_text(row)
   }
 
   if page.footer is some(footer) { text += indented(footer_indent(footer), footer.text) }
   text
+}
+
+fn row_text(row: Row) -> Text {
+  claim result == row_line(row) + ['\n']
+
+  if row.has_number { return layout.scene_number(row.scene) + row.text + "\n" }
+  indented(row.indent, row.text)
 }
 
 fn footer_indent(footer: Footer) -> Int {
@@ -208,7 +229,7 @@ fn speaker_list(lines: [Line]) -> Text {
   claim visible(result) == listing(scenes.break_down(lines))
 
   breakdown = scenes.break_down(lines)
-  margin = "{breakdown.scenes.size}. ".size
+  margin = layout.scene_number(breakdown.scenes.size).size
   var text = "WHO SPEAKS IN EACH SCENE\n"
   proof padding_is_invisible(margin)
   if not breakdown.opening.is_empty() or breakdown.scenes.is_empty() {
@@ -219,7 +240,11 @@ fn speaker_list(lines: [Line]) -> Text {
     invariant visible(text) == list_top(breakdown) + numbered_entries(breakdown.scenes[..index])
 
     proof number_shows(index + 1, margin)
-    text += list_entry("{index + 1}. ".pad_start(margin), scene.heading, scene.speakers)
+    text += list_entry(
+      layout.scene_number(index + 1).pad_start(margin),
+      scene.heading,
+      scene.speakers,
+    )
   }
 
   text

@@ -119,11 +119,12 @@ table Scrap  | text: Str {
 }
 
 test "any jumble stays within the page" (scraps: List<Scrap>, tail: Text, height: PageHeight) {
+  is_numbered = each(false, true)
   text = decoding.decode(scraps.map(scrap => scrap.text).join("") + tail)
-  everything = screenplay(text, height, none)
+  everything = screenplay(text, height, none, is_numbered)
   expect everything.lines().all(line => unicode.display_width(line) <= 60)
 
-  printed = screenplay(text, height, :pages)
+  printed = screenplay(text, height, :pages, is_numbered)
   for page in printed.split('\u{c}') { expect page.lines().size <= 3 + height }
 }
 
@@ -157,4 +158,26 @@ test "each name in the list can be told from the next, however long" (lengths: L
   }
 
   expect seen[1..] == names and rows.all(row => row.size <= 60)
+}
+
+test "a numbered heading wraps in what its number leaves, and lines up under itself" {
+  heading = "A".repeat(50) + " BCDEFG"
+  text = ".{heading}\nRain.\n".repeat(9) + ".{heading}\n.{"X".repeat(60)}\nRain."
+  lines = screenplay(text, 55, :pages, is_numbered: true).lines().filter(line => line != "")
+  expect lines[17..].map(line => "{line}") == [
+    "9. {heading}",
+    "Rain.",
+    "10. {"A".repeat(50)}",
+    "    BCDEFG",
+    "11. {"X".repeat(56)}",
+    "    XXXX",
+    "Rain.",
+  ]
+}
+
+test "a heading that its number makes longer moves the page's break" {
+  text = "a\nb\n\n.{"X".repeat(60)}\n\nc"
+  expect screenplay(text, 6, :pages).count("\u{c}") == 0
+  expect screenplay(text, 6, :pages, is_numbered: true).cut('\u{c}').1
+    == "\n{"2.".pad_start(60)}\n\n1. {"X".repeat(57)}\n   XXX\n\nc\n"
 }

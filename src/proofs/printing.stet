@@ -55,10 +55,7 @@ proof fn far_right_is_silent(indent: Int, text: [u8]) {
 
 proof fn row_reads_back(row: Row) {
   require reads_true(row)
-  claim say(
-    [at_column(row.indent, row.text)],
-    if row.kind == :dialogue { words(row.text) } else { [] },
-  )
+  claim say([row_line(row)], if row.kind == :dialogue { words(row.text) } else { [] })
 
   line = at_column(row.indent, row.text)
   indent = max(row.indent, 0)
