@@ -13,7 +13,7 @@ data Options {
   file: cli.FileOrDash?,     // the screenplay, or standard input if it's left out
   lines: pages.Height = 55,  // lines of script on each page
   only: printing.Part?,      // print just the pages, or just the list of speakers
-  numbered: Bool,            // number the headings on the pages
+  numbered: Bool,            // number the headings, and give each scene's pages in the list
 }
 
 Options is cli.Cli { file as "FILE", only as "--only" }

@@ -373,3 +373,188 @@ test "a number in parentheses is part of a name in the list" with scenarios {
     expect run_command("--only speakers", input) == CommandResult { stdout }
   })
 }
+
+test "--numbered numbers the headings, and gives each entry its page" with scenarios {
+  input = """
+    NARRATOR (V.O.)
+    It began with a cow.
+
+    INT. BARN - DAY
+
+    ANN
+    Hello.
+
+    EXT. THE LONG ROAD FROM THE FARM DOWN TO THE HARBOUR - NIGHT
+
+    Rain.
+
+    .1984
+
+    BOB
+    Anyone home?
+
+    """
+  stdout = """
+
+                                                              1.
+
+                          NARRATOR (V.O.)
+              It began with a cow.
+
+    1. INT. BARN - DAY
+
+                          ANN
+              Hello.
+
+    2. EXT. THE LONG ROAD FROM THE FARM DOWN TO THE HARBOUR -
+       NIGHT
+
+    Rain.
+
+    3. 1984
+
+                          BOB
+              Anyone home?
+    \u{c}
+    WHO SPEAKS IN EACH SCENE
+
+       (before any scene heading)
+       page 1
+         NARRATOR
+
+    1. INT. BARN - DAY
+       page 1
+         ANN
+
+    2. EXT. THE LONG ROAD FROM THE FARM DOWN TO THE HARBOUR -
+       NIGHT
+       page 1
+         (nobody speaks)
+
+    3. 1984
+       page 1
+         BOB
+
+    """
+  with_tool(() => {
+    expect run_command("--numbered", input) == CommandResult { stdout }
+  })
+}
+
+const farm = """
+  FADE IN:
+
+  INT. BARN - DAY
+
+  ANN
+  Who left the gate open?
+
+  CUT TO:
+
+  EXT. YARD - DAY
+
+  BOB
+  One.
+  Two.
+  Three.
+  Four.
+  Five.
+  Six.
+  Seven.
+  Eight.
+  Nine.
+  Ten.
+  Eleven.
+  Twelve.
+  Thirteen.
+  Fourteen.
+  Fifteen.
+
+  INT. BARN - NIGHT
+
+  ANN (O.S.)
+  Red.
+  Orange.
+  Yellow.
+  Green.
+  Blue.
+  Violet.
+
+  BOB
+  Go to sleep.
+
+  """
+
+test "a scene that runs over has its first and last pages in the list" with scenarios {
+  stdout = """
+
+                                                              1.
+
+    FADE IN:
+
+    1. INT. BARN - DAY
+
+                          ANN
+              Who left the gate open?
+
+                                                         CUT TO:
+
+    2. EXT. YARD - DAY
+
+                          BOB
+              One.
+              Two.
+              Three.
+                          (MORE)
+    \u{c}
+                                                              2.
+
+                          BOB (CONT'D)
+              Four.
+              Five.
+              Six.
+              Seven.
+              Eight.
+              Nine.
+              Ten.
+              Eleven.
+              Twelve.
+              Thirteen.
+              Fourteen.
+              Fifteen.
+    \u{c}
+                                                              3.
+
+    3. INT. BARN - NIGHT
+
+                          ANN (O.S.)
+              Red.
+              Orange.
+              Yellow.
+              Green.
+              Blue.
+              Violet.
+
+                          BOB
+              Go to sleep.
+    \u{c}
+    WHO SPEAKS IN EACH SCENE
+
+    1. INT. BARN - DAY
+       page 1
+         ANN
+
+    2. EXT. YARD - DAY
+       pages 1-2
+         BOB
+
+    3. INT. BARN - NIGHT
+       page 3
+         ANN
+         BOB
+
+    """
+  with_tool(() => {
+    expect run_command("--numbered --lines 16", input: farm) == CommandResult { stdout }
+  })
+}

@@ -12,7 +12,10 @@ pub table Footer | text: Str {
   end_of_script  | "(END OF SCRIPT)"  // the script stops at a heading or a name
 }
 
-pub data Page { repeated_name: List<Text>, rows: List<Row>, footer: Footer? }
+pub data Page { number: Int, repeated_name: List<Text>, rows: List<Row>, footer: Footer? }
+
+// The numbers of the first and last pages that hold any of a scene.
+pub data Span { first: Int, last: Int }
 
 // The places where a page could end, from worst to best.
 type Break = inside_label | after_label | after_direction | strands_a_row | clean
@@ -77,6 +80,8 @@ pub fn paginate(rows: [Row], height: Height) -> List<Page> {
 
   // Every row is on one page, in order.
   claim result.flat_map(page => page.rows) == rows
+
+  claim every i, page in result { page.number == i + 1 }
 
   // No page is empty or too long.
   claim every page in result { page.rows.size > 0 and lines_on(page) <= height }
@@ -148,7 +153,7 @@ pub fn paginate(rows: [Row], height: Height) -> List<Page> {
         }
     }
 
-    page = first_page(rows[start..], name, height)
+    page = first_page(rows[start..], name, height, number: pages.size + 1)
     end = start + page.rows.size
 
     // A name may be as long as its speech, so it's neither wrapped nor compared for each page.
@@ -175,12 +180,12 @@ fn is_one_speech(rows: [Row]) -> Bool {
   true
 }
 
-fn first_page(rows: [Row], name: [Text], height: Height) -> Page {
+fn first_page(rows: [Row], name: [Text], height: Height, number: Int) -> Page {
   from rows
   require rows.size > 0, name.size <= height / 2
   claim 0 < result.rows.size <= rows.size and result.rows == rows[..result.rows.size]
   claim lines_on(result) <= height and result.footer == footer_at(rows, result.rows.size)
-  claim result.repeated_name == name
+  claim result.repeated_name == name and result.number == number
   claim if result.rows.size < rows.size and rows_end_on_label(result) {
     (every row in result.rows { is_heading_or_name(row) })
       and only_labels_fit(rows, height - result.repeated_name.size)
@@ -191,7 +196,7 @@ fn first_page(rows: [Row], name: [Text], height: Height) -> Page {
   }
 
   end = best_end(rows, room: height - name.size)
-  Page { repeated_name: name, rows: rows[..end], footer: footer_at(rows, end) }
+  Page { number, repeated_name: name, rows: rows[..end], footer: footer_at(rows, end) }
 }
 
 // Returns how many rows to put in `room` lines: up to the last of the best breaks that fit.
@@ -280,4 +285,27 @@ fn repeated_name(speaker: Str?, height: Height) -> List<Text> {
   }
 
   rows.map(row => "{row}")
+}
+
+spec fn holds(page: Page, scene: Int) -> Bool { page.rows.any(row => row.scene == scene) }
+
+spec fn span_of(pages: [Page], scene: Int) -> Span? {
+  first = try pages.first_where(page => holds(page, scene))
+  last = try pages.last_where(page => holds(page, scene))
+  Span { first: first.number, last: last.number }
+}
+
+// Returns where each scene is, by its number.
+pub fn scene_spans(pages: [Page]) -> Map<Int, Span> {
+  claim every scene: Int { result.get(scene) == span_of(pages, scene) }
+
+  var spans = Map<Int, Span>()
+  for page in pages {
+    for row in page.rows {
+      edit span = spans.get_or_insert(row.scene, Span { first: page.number, last: page.number })
+      span.last = page.number
+    }
+  }
+
+  spans
 }

@@ -74,3 +74,10 @@ test "a page that ends one speech and begins another is followed by the second n
   expect paged("ANN\n1\n2\n3\n4\n5\n6\n7\n8\n9\n10\n@BOB\n1\n2\n3\n4\n5\n6", 10)
     == ["ANN|1|2|3|4|5|6|7|8|(MORE)", "ANN (CONT'D)|9|10|BOB|1|2|3|4|(MORE)", "BOB (CONT'D)|5|6"]
 }
+
+test "a scene's span runs from the first page that holds any of it to the last" {
+  rows = layout.lay_out(script.parse("a\n.A\n{"b\n".repeat(10)}.B\nc\n.C\nd"))
+  spans = scene_spans(paginate(rows, 6))
+  expect spans.map((scene, span) => (scene, span.first, span.last))
+    == [(0, 1, 1), (1, 1, 3), (2, 3, 3), (3, 4, 4)]
+}

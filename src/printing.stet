@@ -2,7 +2,7 @@
 part proofs/printing
 
 import ./layout { Row }
-import ./pages { Footer, Height, Page }
+import ./pages { Footer, Height, Page, Span }
 import ./scenes { Breakdown, Scene }
 import ./script { Line, is_unbroken }
 import ./wrapping { words }
@@ -11,6 +11,9 @@ import ./wrapping { words }
 const new_sheet = "\u{c}"
 
 pub type Part = pages | speakers
+
+// The pages to give in the list, by scene. It's empty unless the scenes are numbered.
+type Spans = Map<Int, Span>
 
 spec fn text_of(lines: [[u8]]) -> [u8] { lines.flat_map(line => line + ['\n']) }
 
@@ -28,7 +31,7 @@ spec fn row_line(row: Row) -> [u8] {
 spec fn sheets(all: [Page]) -> [[u8]] {
   last = all.last() else return []
   top = if all.size > 1 { "\u{c}".bytes } else { [] }
-  number = (signed_decimal(all.size) + ['.']).pad_start(60, ' ')
+  number = (signed_decimal(last.number) + ['.']).pad_start(60, ' ')
   sheets(all[..all.size - 1]) + [top, number, []] + script_on(last)
 }
 
@@ -65,30 +68,44 @@ spec fn footer_lines(footer: Footer?) -> [[u8]] {
 spec fn visible(text: [u8]) -> [u8] { text.filter(byte => byte is not ' ' | '\n') }
 
 // What the list of speakers says, apart from its spacing.
-spec fn listing(breakdown: Breakdown) -> [u8] {
-  list_top(breakdown) + numbered_entries(breakdown.scenes)
+spec fn listing(breakdown: Breakdown, spans: Spans) -> [u8] {
+  list_top(breakdown, spans) + numbered_entries(breakdown.scenes, spans)
 }
 
-spec fn list_top(breakdown: Breakdown) -> [u8] {
+spec fn list_top(breakdown: Breakdown, spans: Spans) -> [u8] {
   opaque
   has_opening = breakdown.opening.size > 0 or breakdown.scenes.size == 0
-  opening = if has_opening { entry("(before any scene heading)", breakdown.opening) } else { [] }
+  opening = if has_opening {
+    entry("(before any scene heading)", spans.get(0), breakdown.opening)
+  } else {
+    []
+  }
+
   visible("WHO SPEAKS IN EACH SCENE\n") + opening
 }
 
-spec fn numbered_entries(all: [Scene]) -> [u8] {
+spec fn numbered_entries(all: [Scene], spans: Spans) -> [u8] {
   last = all.last() else return []
   number = visible(signed_decimal(all.size) + ['.'])
-  numbered_entries(all[..all.size - 1]) + number + entry(last.heading, last.speakers)
+  numbered_entries(all[..all.size - 1], spans)
+    + number
+    + entry(last.heading, spans.get(all.size), last.speakers)
 }
 
-spec fn entry(heading: [u8], speakers: [Text]) -> [u8] {
+spec fn entry(heading: [u8], span: Span?, speakers: [Text]) -> [u8] {
   visible(heading)
+    + visible(page_row(span))
     + if speakers.is_empty() {
       visible("(nobody speaks)")
     } else {
       speakers.flat_map(name => visible(name))
     }
+}
+
+spec fn page_row(span: Span?) -> [u8] {
+  shown = span else return []
+  if shown.first == shown.last { return "page ".bytes + signed_decimal(shown.first) }
+  "pages ".bytes + signed_decimal(shown.first) + "-" + signed_decimal(shown.last)
 }
 
 // The words that a reader finds in the dialogue column of some printed text.
@@ -127,50 +144,47 @@ pub fn screenplay(text: Str, height: Height, only: Part?, is_numbered: Bool = fa
   claim if typed.is_empty() {
     result.is_empty()
   } else {
+    spans = if is_numbered { pages.scene_spans(typeset(typed, height, true)) } else { Spans() }
     match only {
       some(:pages) => result == text_of(sheets(typeset(typed, height, is_numbered)))
-      some(:speakers) => visible(result) == listing(scenes.break_down(typed))
+      some(:speakers) => visible(result) == listing(scenes.break_down(typed), spans)
       none => {
         front = text_of(sheets(typeset(typed, height, is_numbered))) + "\u{c}\n"
         front.is_prefix_of(result)
-          and visible(result[front.size..]) == listing(scenes.break_down(typed))
+          and visible(result[front.size..]) == listing(scenes.break_down(typed), spans)
       }
     }
   }
 
   lines = script.parse(text)
   if lines.is_empty() { return "" }
+  needs_pages = only != :speakers or is_numbered
+  whole = if needs_pages { typeset(lines, height, is_numbered) } else { [] }
+  spans = if is_numbered { pages.scene_spans(whole) } else { Spans() }
   match only {
-    some(:pages) => script_pages(lines, height, is_numbered)
-    some(:speakers) => speaker_list(lines)
-    none => script_pages(lines, height, is_numbered) + new_sheet + "\n" + speaker_list(lines)
+    some(:pages) => script_pages(whole)
+    some(:speakers) => speaker_list(lines, spans)
+    none => script_pages(whole) + new_sheet + "\n" + speaker_list(lines, spans)
   }
 }
 
-fn script_pages(lines: [Line], height: Height, is_numbered: Bool) -> Text {
-  proved require script.are_speeches_apart(lines)
-  claim result == text_of(sheets(typeset(lines, height, is_numbered)))
-  claim if (every line in lines { is_unbroken(line.text, line.speaker) })
-      and not has_lookalike(lines, height, is_numbered) {
-    read_aloud(result) == layout.spoken_in_lines(lines)
+fn script_pages(all: [Page]) -> Text {
+  claim result == text_of(sheets(all))
+  claim if every page in all { is_legible(page) } {
+    read_aloud(result) == layout.spoken_in_rows(all.flat_map(page => page.rows))
+  } by {
+    sheets_read_back(all)
   }
 
   var output = ""
-  all = typeset(lines, height, is_numbered)
   for index, page in all {
     invariant output == text_of(sheets(all[..index]))
 
     if index > 0 { output += new_sheet }
-    output += page_text(page, number: index + 1)
+    output += page_text(page)
   }
 
   prove all[..all.size] == all
-  prove if every row in all.flat_map(page => page.rows) { reads_true(row) } {
-    read_aloud(output) == layout.spoken_in_lines(lines)
-  } by {
-    sheets_read_back(all, height)
-  }
-
   output
 }
 
@@ -188,11 +202,11 @@ fn typeset(lines: [Line], height: Height, is_numbered: Bool) -> List<Page> {
   pages.paginate(layout.lay_out(lines, is_numbered), height)
 }
 
-fn page_text(page: Page, number: Int) -> Text {
-  spec header = text_of([[], (signed_decimal(number) + ['.']).pad_start(60, ' '), []])
+fn page_text(page: Page) -> Text {
+  spec header = text_of([[], (signed_decimal(page.number) + ['.']).pad_start(60, ' '), []])
   claim result == header + text_of(script_on(page))
 
-  var text = "\n" + "{number}.".pad_start(layout.page_width) + "\n\n"
+  var text = "\n" + "{page.number}.".pad_start(layout.page_width) + "\n\n"
   for at, name in page.repeated_name {
     invariant text == header + text_of(page.repeated_name[..at].map(row => at_column(22, row)))
 
@@ -225,40 +239,48 @@ fn footer_indent(footer: Footer) -> Int {
   }
 }
 
-fn speaker_list(lines: [Line]) -> Text {
-  claim visible(result) == listing(scenes.break_down(lines))
+fn speaker_list(lines: [Line], spans: Spans) -> Text {
+  claim visible(result) == listing(scenes.break_down(lines), spans)
 
   breakdown = scenes.break_down(lines)
   margin = layout.scene_number(breakdown.scenes.size).size
   var text = "WHO SPEAKS IN EACH SCENE\n"
   proof padding_is_invisible(margin)
   if not breakdown.opening.is_empty() or breakdown.scenes.is_empty() {
-    text += list_entry(" ".repeat(margin), "(before any scene heading)", breakdown.opening)
+    text += list_entry(
+      " ".repeat(margin),
+      "(before any scene heading)",
+      spans.get(0),
+      breakdown.opening,
+    )
   }
 
   for index, scene in breakdown.scenes {
-    invariant visible(text) == list_top(breakdown) + numbered_entries(breakdown.scenes[..index])
+    invariant visible(text)
+      == list_top(breakdown, spans) + numbered_entries(breakdown.scenes[..index], spans)
 
-    proof number_shows(index + 1, margin)
-    text += list_entry(
-      layout.scene_number(index + 1).pad_start(margin),
-      scene.heading,
-      scene.speakers,
-    )
+    number = index + 1
+    proof number_shows(number, margin)
+    prefix = layout.scene_number(number).pad_start(margin)
+    text += list_entry(prefix, scene.heading, spans.get(number), scene.speakers)
   }
 
   text
 }
 
-fn list_entry(number: Str, heading: Str, speakers: [Text]) -> Text {
-  claim visible(result) == visible(number) + entry(heading, speakers)
+fn list_entry(number: Str, heading: Str, span: Span?, speakers: [Text]) -> Text {
+  claim visible(result) == visible(number) + entry(heading, span, speakers)
 
   margin = " ".repeat(number.size + 2)
   proof padding_is_invisible(number.size + 2)
   var text = "\n" + hanging(number, heading, indent: number.size)
+  if span is some(shown) { text += indented(number.size, span_text(shown)) }
   for at, name in speakers {
     invariant visible(text)
-      == visible(number) + visible(heading) + speakers[..at].flat_map(each => visible(each))
+      == visible(number)
+        + visible(heading)
+        + visible(page_row(span))
+        + speakers[..at].flat_map(each => visible(each))
 
     text += hanging(margin, name, indent: margin.size + 2)
   }
@@ -268,6 +290,12 @@ fn list_entry(number: Str, heading: Str, speakers: [Text]) -> Text {
   }
 
   text
+}
+
+fn span_text(span: Span) -> Text {
+  claim result == page_row(span)
+
+  if span.first == span.last { "page {span.first}" } else { "pages {span.first}-{span.last}" }
 }
 
 // Wraps `text` to the right of `prefix`. Its later rows start at `indent`.

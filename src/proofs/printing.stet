@@ -30,6 +30,11 @@ spec fn reads_true(row: Row) -> Bool {
   layout.is_in_column(row) and not passes_for_dialogue(row) and is_unbroken(row.text, row.speaker)
 }
 
+spec fn is_legible(page: Page) -> Bool {
+  (every row in page.rows { reads_true(row) })
+    and every name in page.repeated_name { not name.has('\n') }
+}
+
 // Whether `lines` have no breaks in them, and have just `spoken` in the dialogue column.
 spec fn say(lines: [[u8]], spoken: [[u8]]) -> Bool {
   (every line in lines { not line.has('\n') }) and lines.flat_map(line => spoken_on(line)) == spoken
@@ -88,9 +93,8 @@ proof fn names_are_silent(names: [Text]) {
   }
 }
 
-proof fn page_reads_back(page: Page, height: Int) {
-  require page.rows.size > 0, every row in page.rows { reads_true(row) }
-  require pages.repeats(page.repeated_name, page.rows[0].speaker, height)
+proof fn page_reads_back(page: Page) {
+  require is_legible(page)
   claim say(script_on(page), layout.spoken_in_rows(page.rows))
 
   names_are_silent(page.repeated_name)
@@ -101,40 +105,30 @@ proof fn page_reads_back(page: Page, height: Int) {
 }
 
 proof fn header_is_silent(number: Int) {
-  require 0 < number <= 1 << 48
+  require Int.min_value() <= number <= Int.max_value()
   claim say([(signed_decimal(number) + ['.']).pad_start(60, ' ')], [])
   claim say([[]], []) and say(["\u{c}".bytes], [])
 }
 
-proof fn sheets_say(all: [Page], height: Int) {
-  require all.size <= 1 << 48
-  require every row in all.flat_map(page => page.rows) { reads_true(row) }
-  require every page in all {
-    page.rows.size > 0 and pages.repeats(page.repeated_name, page.rows[0].speaker, height)
-  }
-
+proof fn sheets_say(all: [Page]) {
+  require every page in all { is_legible(page) }
   claim say(sheets(all), layout.spoken_in_rows(all.flat_map(page => page.rows)))
   decreases all.size
 
   if all.last() is some(last) {
     front = all[..all.size - 1]
     prove all.flat_map(page => page.rows) == front.flat_map(page => page.rows) + last.rows
-    sheets_say(front, height)
-    page_reads_back(last, height)
-    header_is_silent(all.size)
+    sheets_say(front)
+    page_reads_back(last)
+    header_is_silent(last.number)
   }
 }
 
-proof fn sheets_read_back(all: [Page], height: Int) {
-  require all.size <= 1 << 48
-  require every row in all.flat_map(page => page.rows) { reads_true(row) }
-  require every page in all {
-    page.rows.size > 0 and pages.repeats(page.repeated_name, page.rows[0].speaker, height)
-  }
-
+proof fn sheets_read_back(all: [Page]) {
+  require every page in all { is_legible(page) }
   claim read_aloud(text_of(sheets(all))) == layout.spoken_in_rows(all.flat_map(page => page.rows))
 
-  sheets_say(all, height)
+  sheets_say(all)
   text_has_its_lines(sheets(all), [])
   blank_text_is_silent()
 }
