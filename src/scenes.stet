@@ -9,6 +9,9 @@ pub data Scene { heading: Str, speakers: List<Text> }
 // `opening` is those who speak before the first heading, such as a voice over a black screen.
 pub data Breakdown { opening: List<Text>, scenes: List<Scene> }
 
+// The names that were asked for and that no scene has, as they were given.
+pub data SpeakNowhere { names: List<Text> }
+
 // The positions of the headings, among the first `count` lines.
 spec fn headings(lines: [Line], count: Int) -> [Int] {
   range_list(0, count).filter(at => lines.get(at) is some(line) and line.kind == :heading)
@@ -40,12 +43,10 @@ spec fn cast(lines: [Line]) -> [Text] {
   if is_new { before + [name_in(last)] } else { before }
 }
 
-spec fn name_in(line: Line) -> Text {
-  if shapes.numbered_name(line.text) returns _ {
-    shapes.numbered_name(line.text)
-  } else {
-    line.text
-  }
+spec fn name_in(line: Line) -> Text { as_listed(line.text) }
+
+spec fn as_listed(cue: Str) -> Text {
+  if shapes.numbered_name(cue) returns _ { shapes.numbered_name(cue) } else { cue }
 }
 
 spec fn is_same_person(a: Str, b: Str) -> Bool { key_of(a) == key_of(b) }
@@ -99,6 +100,43 @@ fn speakers_until_heading(lines: [Line]) -> List<Text> {
 
   names
 }
+
+// Whether `line` is a cue for the person whom the list would call `name`.
+pub spec fn is_cue_for(line: Line, name: Str) -> Bool {
+  line.kind == :speaker and is_same_person(name_in(line), as_listed(name))
+}
+
+// Returns the numbers of the scenes in which any of `names` speaks.
+pub fn spoken_in(lines: [Line], names: [Text]) -> Set<Int> {
+  claim succeeds == every name in names {
+    any line in lines { is_cue_for(line, name) }
+  }
+
+  claim if succeeds {
+    every scene: Int {
+      result.has(scene) == any line in lines {
+        line.scene == scene and any name in names { is_cue_for(line, name) }
+      }
+    }
+  }
+
+  wanted = Set.of(names.map(name => cue_key(name)))
+  var found = Set<Text>(), numbers = Set<Int>()
+  for line in lines {
+    if line.kind != :speaker { continue }
+    key = cue_key(line.text)
+    if wanted.has(key) {
+      found.add(key)
+      numbers.add(line.scene)
+    }
+  }
+
+  missing = names.filter(name => not found.has(cue_key(name)))
+  if not missing.is_empty() { fail SpeakNowhere { names: missing } }
+  numbers
+}
+
+fn cue_key(cue: Str) -> Text { person_key(shapes.numbered_name(cue)) }
 
 // Names that differ only in case, in spacing or in how their quotes are curled have the same key.
 fn person_key(name: Str) -> Text {

@@ -114,3 +114,46 @@ test "speakers are one person just when their names and numbers are the same" (
 
   expect break_down(script.parse(text)).scenes[0].speakers.join("|") == expected.join("|")
 }
+
+const watch = "@Ann\n1\n.A\nGUARD (1)\n2\n.B\nGUARD\n3\n.C\nANN & BOB\n4\n.D\nANN (O.S.)\n5\n@CY"
+
+fn scenes_with(names: [Text]) -> List<Int> { spoken_in(script.parse(watch), names).keys().sorted() }
+
+test "a name is matched as the list matches names" {
+  expect scenes_with([each("ann", "ANN (V.O.)", " Ann\t")]) == [0, 4]
+  expect scenes_with(["GUARD"]) == [2]
+  expect scenes_with(["guard(1) (O.S.)"]) == [1]
+  expect scenes_with(["ANN & BOB"]) == [3]
+  expect scenes_with(["CY"]) == [4]
+}
+
+test "several names find each of their scenes" {
+  expect scenes_with(["CY", "ANN & BOB", "ann", "ANN"]) == [0, 3, 4]
+}
+
+test "each name that speaks nowhere is refused, as it was given" {
+  expect scenes_with(["bob", "ANN", "GUARD (2)", "", "A"]) fails SpeakNowhere {
+    names: ["bob", "GUARD (2)", "", "A"],
+  }
+
+  expect spoken_in([], ["ANN"]) fails SpeakNowhere { names: ["ANN"] }
+}
+
+test "a name from the list finds just the scenes that list it, however it's retyped" (
+  cues: List<(Person, Extensions, Bool)>,
+  retyping: Retyping,
+) {
+  var text = ""
+  for (person, extensions, opens_scene) in cues.first_items(12) {
+    if opens_scene { text += ".A\n" }
+    text += "@" + person.name + extensions.map(each => each.typed).join("") + "\n"
+  }
+
+  lines = script.parse(text)
+  breakdown = break_down(lines)
+  casts = [breakdown.opening] + breakdown.scenes.map(scene => scene.speakers)
+  for name in casts.flat_map(names => names) {
+    found = spoken_in(lines, [retyped(name, retyping)])
+    for number, names in casts { expect found.has(number) == names.has(name) }
+  }
+}
