@@ -10,6 +10,7 @@ pub table Footer | text: Str {
   more           | "(MORE)"           // a speech runs over
   continued      | "(CONTINUED)"      // the page has nothing but headings and names
   end_of_script  | "(END OF SCRIPT)"  // the script stops at a heading or a name
+  end_of_scene   | "(END OF SCENE)"   // in sides, what came after a name was taken out
 }
 
 pub data Page { number: Int, repeated_name: List<Text>, rows: List<Row>, footer: Footer? }
@@ -21,7 +22,7 @@ pub data Span { first: Int, last: Int }
 type Break = inside_label | after_label | after_direction | strands_a_row | clean
 
 // A label is a scene heading or a speaker's name, which belongs with what follows it.
-fn is_label(row: Row) -> Bool { row.kind is :heading | :speaker }
+pub fn is_label(row: Row) -> Bool { row.kind is :heading | :speaker }
 
 pub spec fn lines_taken(rows: [Row]) -> Int {
   if rows.is_empty() { 0 } else { rows.size + rows[1..].count(row => row.is_spaced) }
@@ -35,7 +36,7 @@ pub spec fn lines_on(page: Page) -> Int {
 // The claims' own word for a label, so that a slip in `is_label` can't change them too.
 spec fn is_heading_or_name(row: Row) -> Bool { row.kind == :heading or row.kind == :speaker }
 
-spec fn rows_end_on_label(page: Page) -> Bool {
+pub spec fn rows_end_on_label(page: Page) -> Bool {
   page.rows.last() is some(row) and is_heading_or_name(row)
 }
 

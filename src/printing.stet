@@ -235,7 +235,7 @@ fn row_text(row: Row) -> Text {
 fn footer_indent(footer: Footer) -> Int {
   match footer {
     :more => layout.column(:speaker).indent
-    :continued | :end_of_script => layout.page_width - footer.text.size
+    :continued | :end_of_script | :end_of_scene => layout.page_width - footer.text.size
   }
 }
 

@@ -1,0 +1,64 @@
+// Takes the other scenes out of the script's pages, to leave an actor's sides.
+import ./layout { Row }
+import ./pages { Footer, Page }
+
+spec fn kept_rows(rows: [Row], kept: Set<Int>) -> [Row] { rows.filter(row => kept.has(row.scene)) }
+
+// Each row of some pages, with the number of the page that it's on.
+spec fn placed_rows(all: [Page]) -> [(Int, Row)] {
+  all.flat_map(page => page.rows.map(row => (page.number, row)))
+}
+
+// Whether `part` has the kept rows of `page`, and just what belongs above and below them.
+spec fn is_left_of(part: Page, page: Page, kept: Set<Int>) -> Bool {
+  top = page.rows.first() else return false
+  bottom = page.rows.last() else return false
+  closing = if pages.rows_end_on_label(part) { some(Footer.end_of_scene) } else { none }
+  part.number == page.number
+    and part.rows == kept_rows(page.rows, kept)
+    and (if kept.has(top.scene) {
+      part.repeated_name == page.repeated_name
+    } else {
+      part.repeated_name.is_empty()
+    })
+    and part.footer == if kept.has(bottom.scene) { page.footer } else { closing }
+}
+
+pub fn keep_scenes(whole: [Page], kept: Set<Int>) -> List<Page> {
+  // Every row of a kept scene is here once, in order, with its page's number, and no other row is.
+  claim placed_rows(result) == placed_rows(whole).filter(((_, row)) => kept.has(row.scene))
+  claim result.flat_map(page => page.rows) == kept_rows(whole.flat_map(page => page.rows), kept)
+
+  // Each page is what's left of one in the whole script. It's neither empty nor any longer.
+  claim every part in result {
+    part.rows.size > 0 and any page in whole {
+      is_left_of(part, page, kept) and pages.lines_on(part) <= pages.lines_on(page)
+    }
+  }
+
+  whole.filter_map(page => what_is_left(page, kept))
+}
+
+fn what_is_left(page: Page, kept: Set<Int>) -> Page? {
+  claim match result {
+    some(part) => part.rows.size > 0
+      and is_left_of(part, page, kept)
+      and pages.lines_on(part) <= pages.lines_on(page)
+    none => kept_rows(page.rows, kept).is_empty()
+  }
+
+  rows = page.rows.filter(row => kept.has(row.scene))
+  last = try rows.last()
+  repeated_name: List<Text> = if kept.has(page.rows[0].scene) { page.repeated_name } else { [] }
+
+  // There's room for a new footer, since at least the last row has gone.
+  footer: Footer? = if kept.has(page.rows[page.rows.size - 1].scene) {
+    page.footer
+  } else if pages.is_label(last) {
+    :end_of_scene
+  } else {
+    none
+  }
+
+  Page { number: page.number, repeated_name, rows, footer }
+}
