@@ -558,3 +558,291 @@ test "a scene that runs over has its first and last pages in the list" with scen
     expect run_command("--numbered --lines 16", input: farm) == CommandResult { stdout }
   })
 }
+
+test "--sides prints just an actor's scenes, on the whole script's pages" with scenarios {
+  stdout = """
+
+                                                              1.
+
+    INT. BARN - DAY
+
+                          ANN
+              Who left the gate open?
+
+                                                         CUT TO:
+    \u{c}
+                                                              3.
+
+    INT. BARN - NIGHT
+
+                          ANN (O.S.)
+              Red.
+              Orange.
+              Yellow.
+              Green.
+              Blue.
+              Violet.
+
+                          BOB
+              Go to sleep.
+    \u{c}
+    WHO SPEAKS IN EACH SCENE
+
+    1. INT. BARN - DAY
+         ANN
+
+    3. INT. BARN - NIGHT
+         ANN
+         BOB
+
+    """
+  with_tool(() => {
+    expect run_command("--sides ann --lines 16", input: farm) == CommandResult { stdout }
+  })
+}
+
+test "a speech in sides is continued, and another scene's isn't" with scenarios {
+  stdout = """
+
+                                                              1.
+
+    INT. BARN - DAY
+
+                          ANN
+              Who left the gate open?
+
+                                                         CUT TO:
+    \u{c}
+                                                              2.
+
+    INT. BARN - NIGHT
+
+                          ANN (O.S.)
+              Red.
+              Orange.
+              Yellow.
+              Green.
+                          (MORE)
+    \u{c}
+                                                              3.
+
+                          ANN (O.S.) (CONT'D)
+              Blue.
+              Violet.
+
+                          BOB
+              Go to sleep.
+
+    """
+  with_tool(() => {
+    expect run_command("--sides ANN --lines 19 --only pages", input: farm)
+      == CommandResult { stdout }
+  })
+}
+
+const castle = """
+  EXT. GATE - NIGHT
+
+  GUARD (1)
+  Halt.
+
+  INT. TOWER - NIGHT
+
+  GUARD (2)
+  Who is it?
+
+  INT. KITCHEN - NIGHT
+
+  COOK
+  Soup.
+
+  GUARD (V.O.) (1)
+  Later.
+
+  INT. CELL - NIGHT
+
+  GUARD
+  Quiet.
+
+  INT. PANTRY - NIGHT
+
+  COOK & GUARD
+  Mice!
+
+  EXT. GARDEN - DAWN
+
+  @Cook
+  No leeks.
+
+  """
+
+test "--sides may be repeated, and matches names as the list does" with scenarios {
+  stdout = """
+
+                                                              1.
+
+    1. EXT. GATE - NIGHT
+
+                          GUARD (1)
+              Halt.
+
+    3. INT. KITCHEN - NIGHT
+
+                          COOK
+              Soup.
+
+                          GUARD (V.O.) (1)
+              Later.
+
+    6. EXT. GARDEN - DAWN
+
+                          Cook
+              No leeks.
+    \u{c}
+    WHO SPEAKS IN EACH SCENE
+
+    1. EXT. GATE - NIGHT
+       page 1
+         GUARD (1)
+
+    3. INT. KITCHEN - NIGHT
+       page 1
+         COOK
+         GUARD (1)
+
+    6. EXT. GARDEN - DAWN
+       page 1
+         Cook
+
+    """
+  with_tool(() => {
+    expect run_command("--numbered --sides cook --sides 'Guard(1) (O.S.)'", input: castle)
+      == CommandResult { stdout }
+  })
+}
+
+test "the list in sides keeps the whole list's numbers, indent and pages" with scenarios {
+  input = """
+    INT. ROOM A
+
+    Dust.
+
+    INT. ROOM B
+
+    ANN
+    Here.
+
+    INT. ROOM C
+
+    Dust.
+
+    INT. ROOM D
+
+    Dust.
+
+    INT. ROOM E
+
+    Dust.
+
+    INT. ROOM F
+
+    Dust.
+
+    INT. ROOM G
+
+    Dust.
+
+    INT. ROOM H
+
+    Dust.
+
+    INT. ROOM I
+
+    Dust.
+
+    INT. ROOM J
+
+    ANN
+    And here.
+
+    BOB
+    At last.
+
+
+    """
+  stdout = """
+    WHO SPEAKS IN EACH SCENE
+
+     2. INT. ROOM B
+        page 1
+          ANN
+
+    10. INT. ROOM J
+        page 4
+          ANN
+          BOB
+
+    """
+  with_tool(() => {
+    expect run_command("--numbered --sides ANN --lines 12 --only speakers", input)
+      == CommandResult { stdout }
+  })
+}
+
+test "a page in sides that's left ending on a name says (END OF SCENE)" with scenarios {
+  input = """
+    BLACK SCREEN
+
+    ANN (V.O.)
+    Listen.
+
+    @BOB
+
+    INT. BARN - DAY
+
+    A cow.
+
+    INT. LOFT - DAY
+
+    ANN
+    Up here.
+
+    EXT. YARD - DAY
+
+    """
+  stdout = """
+
+                                                              1.
+
+    BLACK SCREEN
+
+                          ANN (V.O.)
+              Listen.
+
+                          BOB
+                                                  (END OF SCENE)
+    \u{c}
+                                                              2.
+
+    INT. LOFT - DAY
+
+                          ANN
+              Up here.
+
+    """
+  with_tool(() => {
+    expect run_command("--sides ANN --lines 14 --only pages", input) == CommandResult { stdout }
+  })
+}
+
+test "a name that speaks nowhere is refused, and nothing is printed" with scenarios {
+  with_tool(() => {
+    expect run_command("--sides COOK --sides BUTLER", input: castle)
+      == CommandResult { exit_code: 2, stderr: "screenplay: BUTLER speaks in no scene\n" }
+    expect run_command("--only speakers --sides 'René \"Red\"' --sides ann", input: "")
+      == CommandResult {
+        exit_code: 2,
+        stderr: "screenplay: René \"Red\" speaks in no scene\nscreenplay: ann speaks in no scene\n",
+      }
+  })
+}

@@ -5,6 +5,7 @@ import ./layout { Row }
 import ./pages { Footer, Height, Page, Span }
 import ./scenes { Breakdown, Scene }
 import ./script { Line, is_unbroken }
+import ./sides
 import ./wrapping { words }
 
 // A form feed makes a printer start a new sheet.
@@ -14,6 +15,17 @@ pub type Part = pages | speakers
 
 // The pages to give in the list, by scene. It's empty unless the scenes are numbered.
 type Spans = Map<Int, Span>
+
+// The scenes to print.
+type Kept = everything | sides(Set<Int>)
+
+spec fn is_kept(scene: Int, kept: Kept) -> Bool {
+  if kept is :sides(numbers) { numbers.has(scene) } else { true }
+}
+
+spec fn kept_lines(lines: [Line], kept: Kept) -> [Line] {
+  lines.filter(line => is_kept(line.scene, kept))
+}
 
 spec fn text_of(lines: [[u8]]) -> [u8] { lines.flat_map(line => line + ['\n']) }
 
@@ -68,13 +80,13 @@ spec fn footer_lines(footer: Footer?) -> [[u8]] {
 spec fn visible(text: [u8]) -> [u8] { text.filter(byte => byte is not ' ' | '\n') }
 
 // What the list of speakers says, apart from its spacing.
-spec fn listing(breakdown: Breakdown, spans: Spans) -> [u8] {
-  list_top(breakdown, spans) + numbered_entries(breakdown.scenes, spans)
+spec fn listing(breakdown: Breakdown, spans: Spans, kept: Kept) -> [u8] {
+  list_top(breakdown, spans, kept) + numbered_entries(breakdown.scenes, spans, kept)
 }
 
-spec fn list_top(breakdown: Breakdown, spans: Spans) -> [u8] {
+spec fn list_top(breakdown: Breakdown, spans: Spans, kept: Kept) -> [u8] {
   opaque
-  has_opening = breakdown.opening.size > 0 or breakdown.scenes.size == 0
+  has_opening = is_kept(0, kept) and (breakdown.opening.size > 0 or breakdown.scenes.size == 0)
   opening = if has_opening {
     entry("(before any scene heading)", spans.get(0), breakdown.opening)
   } else {
@@ -84,12 +96,12 @@ spec fn list_top(breakdown: Breakdown, spans: Spans) -> [u8] {
   visible("WHO SPEAKS IN EACH SCENE\n") + opening
 }
 
-spec fn numbered_entries(all: [Scene], spans: Spans) -> [u8] {
+spec fn numbered_entries(all: [Scene], spans: Spans, kept: Kept) -> [u8] {
   last = all.last() else return []
+  above = numbered_entries(all[..all.size - 1], spans, kept)
+  if not is_kept(all.size, kept) { return above }
   number = visible(signed_decimal(all.size) + ['.'])
-  numbered_entries(all[..all.size - 1], spans)
-    + number
-    + entry(last.heading, spans.get(all.size), last.speakers)
+  above + number + entry(last.heading, spans.get(all.size), last.speakers)
 }
 
 spec fn entry(heading: [u8], span: Span?, speakers: [Text]) -> [u8] {
@@ -131,44 +143,81 @@ spec fn has_lookalike(lines: [Line], height: Height, is_numbered: Bool) -> Bool 
     }
 }
 
-// Returns the pages and then the list of speakers, or `only` one of them.
-pub fn screenplay(text: Str, height: Height, only: Part?, is_numbered: Bool = false) -> Text {
+// Returns the pages and then the list of speakers, or `only` one of them. If there are any `names`,
+// both have just the scenes in which those speak.
+pub fn screenplay(
+  text: Str,
+  height: Height,
+  only: Part?,
+  is_numbered: Bool = false,
+  names: [Text] = [],
+) -> Text {
   spec typed = script.parse(text)
 
+  // It's refused just when one of the names speaks nowhere.
+  claim succeeds == every name in names {
+    any line in typed { scenes.is_cue_for(line, name) }
+  }
+
   // Every spoken word is printed once, in order, and nothing else is printed as dialogue.
-  claim if only == :pages and not has_lookalike(typed, height, is_numbered) {
-    read_aloud(result) == layout.spoken_in_lines(typed)
+  claim if succeeds and only == :pages and not has_lookalike(typed, height, is_numbered) {
+    read_aloud(result) == layout.spoken_in_lines(kept_lines(typed, scenes_to_keep(typed, names)))
   }
 
   // Nothing is printed but the pages and the list.
-  claim if typed.is_empty() {
+  claim if succeeds and typed.is_empty() {
     result.is_empty()
-  } else {
+  } else if succeeds {
+    kept = scenes_to_keep(typed, names)
     spans = if is_numbered { pages.scene_spans(typeset(typed, height, true)) } else { Spans() }
     match only {
-      some(:pages) => result == text_of(sheets(typeset(typed, height, is_numbered)))
-      some(:speakers) => visible(result) == listing(scenes.break_down(typed), spans)
+      some(:pages) => result == script_pages(typeset(typed, height, is_numbered), kept)
+      some(:speakers) => visible(result) == listing(scenes.break_down(typed), spans, kept)
       none => {
-        front = text_of(sheets(typeset(typed, height, is_numbered))) + "\u{c}\n"
+        front = script_pages(typeset(typed, height, is_numbered), kept) + "\u{c}\n"
         front.is_prefix_of(result)
-          and visible(result[front.size..]) == listing(scenes.break_down(typed), spans)
+          and visible(result[front.size..]) == listing(scenes.break_down(typed), spans, kept)
       }
     }
   }
 
   lines = script.parse(text)
+  kept = scenes_to_keep(lines, names)
   if lines.is_empty() { return "" }
   needs_pages = only != :speakers or is_numbered
   whole = if needs_pages { typeset(lines, height, is_numbered) } else { [] }
   spans = if is_numbered { pages.scene_spans(whole) } else { Spans() }
   match only {
-    some(:pages) => script_pages(whole)
-    some(:speakers) => speaker_list(lines, spans)
-    none => script_pages(whole) + new_sheet + "\n" + speaker_list(lines, spans)
+    some(:pages) => script_pages(whole, kept)
+    some(:speakers) => speaker_list(lines, spans, kept)
+    none => script_pages(whole, kept) + new_sheet + "\n" + speaker_list(lines, spans, kept)
   }
 }
 
-fn script_pages(all: [Page]) -> Text {
+fn scenes_to_keep(lines: [Line], names: [Text]) -> Kept {
+  if names.is_empty() { :everything } else { :sides(scenes.spoken_in(lines, names)) }
+}
+
+fn Kept.has(self, scene: Int) -> Bool {
+  match self {
+    :everything => true
+    :sides(numbers) => numbers.has(scene)
+  }
+}
+
+fn script_pages(whole: [Page], kept: Kept) -> Text {
+  claim match kept {
+    :everything => result == text_of(sheets(whole))
+    :sides(numbers) => result == text_of(sheets(sides.keep_scenes(whole, numbers)))
+  }
+
+  match kept {
+    :everything => pages_text(whole)
+    :sides(numbers) => pages_text(sides.keep_scenes(whole, numbers))
+  }
+}
+
+fn pages_text(all: [Page]) -> Text {
   claim result == text_of(sheets(all))
   claim if every page in all { is_legible(page) } {
     read_aloud(result) == layout.spoken_in_rows(all.flat_map(page => page.rows))
@@ -239,14 +288,14 @@ fn footer_indent(footer: Footer) -> Int {
   }
 }
 
-fn speaker_list(lines: [Line], spans: Spans) -> Text {
-  claim visible(result) == listing(scenes.break_down(lines), spans)
+fn speaker_list(lines: [Line], spans: Spans, kept: Kept) -> Text {
+  claim visible(result) == listing(scenes.break_down(lines), spans, kept)
 
   breakdown = scenes.break_down(lines)
   margin = layout.scene_number(breakdown.scenes.size).size
   var text = "WHO SPEAKS IN EACH SCENE\n"
   proof padding_is_invisible(margin)
-  if not breakdown.opening.is_empty() or breakdown.scenes.is_empty() {
+  if kept.has(0) and (not breakdown.opening.is_empty() or breakdown.scenes.is_empty()) {
     text += list_entry(
       " ".repeat(margin),
       "(before any scene heading)",
@@ -257,9 +306,10 @@ fn speaker_list(lines: [Line], spans: Spans) -> Text {
 
   for index, scene in breakdown.scenes {
     invariant visible(text)
-      == list_top(breakdown, spans) + numbered_entries(breakdown.scenes[..index], spans)
+      == list_top(breakdown, spans, kept) + numbered_entries(breakdown.scenes[..index], spans, kept)
 
     number = index + 1
+    if not kept.has(number) { continue }
     proof number_shows(number, margin)
     prefix = layout.scene_number(number).pad_start(margin)
     text += list_entry(prefix, scene.heading, spans.get(number), scene.speakers)
