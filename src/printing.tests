@@ -34,9 +34,31 @@ fn read_words(lines: [Str]) -> List<Word> {
   words
 }
 
-fn check_pages(draft: Draft, height: PageHeight) {
+// Checks that each heading has its number and is lined up, and then moves it back to the margin.
+fn without_numbers(printed: Str, draft: Draft) -> Text {
+  var plain = "", scene = 0
+  for line in printed.lines() {
+    expect line.size <= 60 and not opens_scene(line)
+    if line.strip_prefix("{scene + 1}. ") is some(heading) {
+      scene += 1
+      expect draft.scenes[scene].heading.starts_with(heading)
+      plain += "{heading}\n"
+    } else if indent_of(line) == "{scene}. ".size {
+      expect draft.scenes[scene].heading.contains(line.trim_start())
+      plain += "{line.trim_start()}\n"
+    } else {
+      plain += "{line}\n"
+    }
+  }
+
+  expect scene == draft.scenes.size - 1
+  plain
+}
+
+fn opens_scene(line: Str) -> Bool { line.starts_with("INT. ") or line == "THE BARN" }
+
+fn check_pages(printed: Str, draft: Draft, height: PageHeight) {
   var seen = List<Word>(), said_more = false
-  printed = screenplay(draft.text, height, :pages)
   for index, page in printed.split('\u{c}').list() {
     page_lines = page.lines()
     expect page_lines[..3].map(line => "{line.trim()}") == ["", "{index + 1}.", ""]
@@ -69,7 +91,16 @@ fn check_pages(draft: Draft, height: PageHeight) {
 }
 
 test "the printed pages keep every rule" (paragraphs: List<Paragraph>, height: PageHeight) {
-  if not paragraphs.is_empty() { check_pages(Draft(paragraphs), height) }
+  if paragraphs.is_empty() { return }
+  draft = Draft(paragraphs)
+  check_pages(screenplay(draft.text, height, :pages), draft, height)
+}
+
+test "numbered pages keep every rule" (paragraphs: List<Paragraph>, height: PageHeight) {
+  if paragraphs.is_empty() { return }
+  draft = Draft(paragraphs)
+  printed = screenplay(draft.text, height, :pages, is_numbered: true)
+  check_pages(without_numbers(printed, draft), draft, height)
 }
 
 test "the printed list has each scene, with just its speakers" (paragraphs: List<Paragraph>) {
@@ -97,6 +128,105 @@ test "the printed list has each scene, with just its speakers" (paragraphs: List
   }
 
   expect entries == expected
+}
+
+// A printed line that isn't a page's number. A footer counts as in the scene of the row above it,
+// and a repeated name as in that of the speech below.
+data Placed { page: Int, scene: Int, text: Text }
+
+fn read_places(printed: Str) -> List<Placed> {
+  var placed = List<Placed>(), scene = 0
+  for index, page in printed.split('\u{c}').list() {
+    lines = page.lines()[3..]
+    for at, text in lines {
+      // The blank line above a heading goes with that heading.
+      if text.is_empty() or at == 0 {
+        first = if text.is_empty() { lines[at + 1] } else { text }
+        if opens_scene(first.trim_prefix("{scene + 1}. ")) { scene += 1 }
+      }
+
+      placed.push(Placed { page: index + 1, scene, text })
+    }
+  }
+
+  placed
+}
+
+test "the numbered list has each scene's pages, and is otherwise the same" (
+  paragraphs: List<Paragraph>,
+  height: PageHeight,
+) {
+  if paragraphs.is_empty() { return }
+  draft = Draft(paragraphs)
+  placed = read_places(screenplay(draft.text, height, :pages, is_numbered: true))
+  margin = " ".repeat("{draft.scenes.size - 1}. ".size)
+  entries = list_entries(screenplay(draft.text, height, :speakers))
+  var expected = "WHO SPEAKS IN EACH SCENE\n"
+  for (scene, entry) in entries {
+    numbers = placed.filter(line => line.scene == scene).map(line => line.page)
+    (first, last) = (numbers[0], numbers[numbers.size - 1])
+    row = if first == last { "page {first}" } else { "pages {first}-{last}" }
+    (heading, some(names)) = entry.cut_text("\n{margin}  ") else panic("an entry has no names")
+    expected += "\n{heading}\n{margin}{row}\n{margin}  {names}\n"
+  }
+
+  expect screenplay(draft.text, height, :speakers, is_numbered: true) == expected
+}
+
+// Returns each entry of a printed list, with its scene's number.
+fn list_entries(printed: Str) -> List<(Int, Text)> {
+  entries = printed.trim_end().split_text("\n\n").list()[1..]
+  entries.map(entry => (entry.trim_start().cut('.').0.to_int() else 0, "{entry}"))
+}
+
+// Makes sides as a person would, with scissors, from the whole script as it's printed.
+fn cut_out_pages(printed: Str, kept: [Int]) -> Text {
+  var cut = List<Text>()
+  for whole in read_places(printed).chunks_by(line => line.page) {
+    var lines = whole.filter(line => kept.has(line.scene)).map(line => line.text)
+    if lines.is_empty() { continue }
+    if lines[0].is_empty() { _ = lines.remove(0) }
+    if not kept.has(whole[whole.size - 1].scene) and indent_of(lines[lines.size - 1]) == 22 {
+      lines.push("(END OF SCENE)".pad_start(60))
+    }
+
+    expect lines.size <= whole.size
+    cut.push("\n" + "{whole[0].page}.".pad_start(60) + "\n\n" + lines.join("\n") + "\n")
+  }
+
+  cut.join("\u{c}")
+}
+
+test "sides are the whole script with the other scenes cut out" (
+  scenes_typed: List<(Bool, Paragraph)>,
+  picks: (u8, u8),
+  height: PageHeight,
+  is_numbered: Bool,
+) {
+  var paragraphs = List<Paragraph>()
+  for (starts_scene, paragraph) in scenes_typed {
+    if starts_scene { paragraphs.push(:forced_heading) }
+    paragraphs.push(paragraph)
+  }
+
+  // The names are picked from those who speak, so that most runs have something to print.
+  draft = Draft(paragraphs)
+  cast = draft.scenes.flat_map(scene => scene.speakers)
+  if cast.is_empty() { return }
+  names = [picks.0, picks.1].map(pick => cast[pick % cast.size].lower_ascii())
+  var kept = List<Int>()
+  for number, scene in draft.scenes {
+    if scene.speakers.any(name => names.has(name.lower_ascii())) { kept.push(number) }
+  }
+
+  cut_pages = cut_out_pages(screenplay(draft.text, height, :pages, is_numbered), kept)
+  entries = list_entries(screenplay(draft.text, height, :speakers, is_numbered))
+  cut_list = "WHO SPEAKS IN EACH SCENE\n"
+    + entries.filter(entry => kept.has(entry.0)).map(entry => "\n{entry.1}\n").join("")
+  expect screenplay(draft.text, height, :pages, is_numbered, names) == cut_pages
+  expect screenplay(draft.text, height, :speakers, is_numbered, names) == cut_list
+  expect screenplay(draft.text, height, none, is_numbered, names)
+    == cut_pages + "\u{c}\n" + cut_list
 }
 
 table Scrap  | text: Str {

@@ -50,3 +50,8 @@ done
 # A name that's repeated in full, over a speech of many lines.
 { printf A; repeat ' ' 2000000; echo B; yes 'a' | head -n 500000; } > in
 format_quickly 'a name with a wide gap' --lines 6
+
+# Many scenes, of which many are kept, for many names.
+awk 'BEGIN { for (n = 1; n <= 100000; n++) printf ".A\nN%d\na\n\n", n % 10000 }' > in
+format_quickly 'numbered sides' --lines 6 --numbered $(seq -f '--sides=N%g' 1 2 9999)
+[ "$(grep -c '^ *page ' out)" -eq 50000 ]

@@ -15,6 +15,15 @@ grep -o 'w[0-9][0-9]*' out > printed
 cmp typed printed
 grep -q '^20000\. INT\. ROOM 20000$' out
 
+# One actor's sides have just that scene's words, on the page that the whole list gives.
+"$PROGRAM" --numbered --only speakers long > list
+page=$(grep -A 1 '^19982\. INT\. ROOM 19982$' list | sed -n 's/^ *page //p')
+"$PROGRAM" --numbered --sides 'actor 19982' --only pages long > out
+word=$(grep -A 2 '^ACTOR 19982$' long | grep -o 'w[0-9][0-9]*')
+printf '\n%60s\n\n19982. INT. ROOM 19982\n\nRain.\n\n%33s\n%24s\n%10s%s\n' \
+  "$page." 'ACTOR 19982' '(softly)' '' "$word" > expected
+cmp expected out
+
 million() { head -c 1000000 /dev/zero | tr '\0' "$1"; echo; }
 { million A; million z; } > wide
 "$PROGRAM" wide > out
