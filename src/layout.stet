@@ -1,4 +1,6 @@
 // Sets each line of the screenplay in its column, as rows that are ready to go on pages.
+part proofs/layout
+
 import unicode
 import ./script { Line, is_unbroken }
 import ./shapes { Kind }
@@ -39,6 +41,14 @@ spec fn if_spoken(kind: Kind, texts: [[u8]]) -> [[u8]] {
   if kind == :dialogue { texts } else { [] }
 }
 
+pub spec fn kept_lines(lines: [Line], kept: Set<Int>) -> [Line] {
+  lines.filter(line => kept.has(line.scene))
+}
+
+pub spec fn kept_rows(rows: [Row], kept: Set<Int>) -> [Row] {
+  rows.filter(row => kept.has(row.scene))
+}
+
 // A word, with the kind of line that it's in, the name that it's spoken under and its scene.
 pub spec data Word { kind: Kind, speaker: Str?, scene: Int, text: [u8] }
 
@@ -47,9 +57,12 @@ pub spec fn words_in_lines(lines: [Line], is_numbered: Bool) -> [Word] {
 }
 
 spec fn words_in_line(line: Line, is_numbered: Bool) -> [Word] {
+  as_words(line.kind, line.speaker, line.scene, texts_in_line(line, is_numbered))
+}
+
+spec fn texts_in_line(line: Line, is_numbered: Bool) -> [[u8]] {
   taken = if is_numbered and line.kind == :heading { number_text(line.scene).size } else { 0 }
-  texts = words_in_column(line.text, column(line.kind).width - taken)
-  as_words(line.kind, line.speaker, line.scene, texts)
+  words_in_column(line.text, column(line.kind).width - taken)
 }
 
 pub spec fn number_text(scene: Int) -> [u8] { signed_decimal(scene) + ". " }
@@ -68,6 +81,7 @@ pub spec fn is_in_column(row: Row) -> Bool {
   row.text.size > 0
     and row.text[0] != ' '
     and (row.kind is :transition | :heading or (row.kind == :dialogue) == (row.indent == 10))
+    and (row.kind == :heading or not row.has_number)
 }
 
 // All of a heading's rows start just to the right of its number, and no other row has a number.

@@ -40,6 +40,8 @@ pub spec fn rows_end_on_label(page: Page) -> Bool {
   page.rows.last() is some(row) and is_heading_or_name(row)
 }
 
+pub spec fn ends_well(page: Page) -> Bool { page.footer is not none or not rows_end_on_label(page) }
+
 // Whether `rows` would fill `room` lines before anything but labels came. One line is kept for a
 // footer.
 spec fn only_labels_fit(rows: [Row], room: Int) -> Bool {
@@ -88,7 +90,7 @@ pub fn paginate(rows: [Row], height: Height) -> List<Page> {
   claim every page in result { page.rows.size > 0 and lines_on(page) <= height }
 
   // No page ends on a heading or a name.
-  claim every page in result { page.footer is not none or not rows_end_on_label(page) }
+  claim every page in result { ends_well(page) }
 
   // A footer only comes right after one at the script's end, or on a page where nothing else fits.
   claim every i in 0..result.size - 1 {
@@ -301,12 +303,28 @@ pub fn scene_spans(pages: [Page]) -> Map<Int, Span> {
   claim every scene: Int { result.get(scene) == span_of(pages, scene) }
 
   var spans = Map<Int, Span>()
-  for page in pages {
-    for row in page.rows {
-      edit span = spans.get_or_insert(row.scene, Span { first: page.number, last: page.number })
-      span.last = page.number
-    }
+  for at, page in pages {
+    invariant every scene: Int { spans.get(scene) == span_of(pages[..at], scene) }
+
+    extend_spans(edit spans, page)
   }
 
   spans
+}
+
+fn extend_spans(edit spans: Map<Int, Span>, page: Page) {
+  claim every scene: Int {
+    before = (old spans).get(scene)
+    spans.get(scene)
+      == if holds(page, scene) {
+        some(Span { first: before?.first else page.number, last: page.number })
+      } else {
+        before
+      }
+  }
+
+  for row in page.rows {
+    edit span = spans.get_or_insert(row.scene, Span { first: page.number, last: page.number })
+    span.last = page.number
+  }
 }

@@ -24,7 +24,7 @@ spec fn is_kept(scene: Int, kept: Kept) -> Bool {
 }
 
 spec fn kept_lines(lines: [Line], kept: Kept) -> [Line] {
-  lines.filter(line => is_kept(line.scene, kept))
+  if kept is :sides(numbers) { layout.kept_lines(lines, numbers) } else { lines }
 }
 
 spec fn text_of(lines: [[u8]]) -> [u8] { lines.flat_map(line => line + ['\n']) }
@@ -115,6 +115,7 @@ spec fn entry(heading: [u8], span: Span?, speakers: [Text]) -> [u8] {
 }
 
 spec fn page_row(span: Span?) -> [u8] {
+  opaque
   shown = span else return []
   if shown.first == shown.last { return "page ".bytes + signed_decimal(shown.first) }
   "pages ".bytes + signed_decimal(shown.first) + "-" + signed_decimal(shown.last)
@@ -211,6 +212,13 @@ fn script_pages(whole: [Page], kept: Kept) -> Text {
     :sides(numbers) => result == text_of(sheets(sides.keep_scenes(whole, numbers)))
   }
 
+  claim if every page in whole { is_legible(page) } {
+    rows = whole.flat_map(page => page.rows)
+    read_aloud(result) == layout.spoken_in_rows(
+      if kept is :sides(numbers) { layout.kept_rows(rows, numbers) } else { rows }
+    )
+  }
+
   match kept {
     :everything => pages_text(whole)
     :sides(numbers) => pages_text(sides.keep_scenes(whole, numbers))
@@ -247,6 +255,20 @@ fn typeset(lines: [Line], height: Height, is_numbered: Bool) -> List<Page> {
 
   // Everything that's spoken is on the pages once, in order.
   claim layout.spoken_in_rows(result.flat_map(page => page.rows)) == layout.spoken_in_lines(lines)
+
+  // The same goes for any choice of scenes.
+  claim every kept: Set<Int> {
+    layout.spoken_in_rows(layout.kept_rows(result.flat_map(page => page.rows), kept))
+      == layout.spoken_in_lines(layout.kept_lines(lines, kept))
+  } by {
+    layout.kept_scenes_say_the_same(result.flat_map(page => page.rows), lines, is_numbered, kept)
+  }
+
+  // Dialogue can be told by its column, if nothing else is known to start there.
+  claim if (every line in lines { is_unbroken(line.text, line.speaker) })
+      and every row in result.flat_map(page => page.rows) { not passes_for_dialogue(row) } {
+    every page in result { is_legible(page) }
+  }
 
   pages.paginate(layout.lay_out(lines, is_numbered), height)
 }
@@ -324,7 +346,7 @@ fn list_entry(number: Str, heading: Str, span: Span?, speakers: [Text]) -> Text 
   margin = " ".repeat(number.size + 2)
   proof padding_is_invisible(number.size + 2)
   var text = "\n" + hanging(number, heading, indent: number.size)
-  if span is some(shown) { text += indented(number.size, span_text(shown)) }
+  text += span_row(span, indent: number.size)
   for at, name in speakers {
     invariant visible(text)
       == visible(number)
@@ -342,10 +364,14 @@ fn list_entry(number: Str, heading: Str, span: Span?, speakers: [Text]) -> Text 
   text
 }
 
-fn span_text(span: Span) -> Text {
-  claim result == page_row(span)
+fn span_row(span: Span?, indent: Int) -> Text {
+  claim visible(result) == visible(page_row(span))
 
-  if span.first == span.last { "page {span.first}" } else { "pages {span.first}-{span.last}" }
+  some(Span { first, last }) = span else return ""
+  text = if first == last { "page {first}" } else { "pages {first}-{last}" }
+  prove text == page_row(span)
+  proof padding_is_invisible(indent)
+  indented(indent, text)
 }
 
 // Wraps `text` to the right of `prefix`. Its later rows start at `indent`.

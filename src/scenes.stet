@@ -122,7 +122,22 @@ pub fn spoken_in(lines: [Line], names: [Text]) -> Set<Int> {
 
   wanted = Set.of(names.map(name => cue_key(name)))
   var found = Set<Text>(), numbers = Set<Int>()
-  for line in lines {
+  prove every name in names { wanted.has(key_of(as_listed(name))) }
+  prove every key in wanted {
+    any name in names { key == key_of(as_listed(name)) }
+  }
+
+  for at, line in lines {
+    invariant every name in names {
+      found.has(key_of(as_listed(name))) == any cue in lines[..at] { is_cue_for(cue, name) }
+    }
+
+    invariant every scene: Int {
+      numbers.has(scene) == any cue in lines[..at] {
+        cue.scene == scene and any name in names { is_cue_for(cue, name) }
+      }
+    }
+
     if line.kind != :speaker { continue }
     key = cue_key(line.text)
     if wanted.has(key) {
@@ -136,7 +151,11 @@ pub fn spoken_in(lines: [Line], names: [Text]) -> Set<Int> {
   numbers
 }
 
-fn cue_key(cue: Str) -> Text { person_key(shapes.numbered_name(cue)) }
+fn cue_key(cue: Str) -> Text {
+  claim result == key_of(as_listed(cue))
+
+  person_key(shapes.numbered_name(cue))
+}
 
 // Names that differ only in case, in spacing or in how their quotes are curled have the same key.
 fn person_key(name: Str) -> Text {

@@ -1,12 +1,25 @@
 // Takes the other scenes out of the script's pages, to leave an actor's sides.
-import ./layout { Row }
+import ./layout { Row, kept_rows }
 import ./pages { Footer, Page }
-
-spec fn kept_rows(rows: [Row], kept: Set<Int>) -> [Row] { rows.filter(row => kept.has(row.scene)) }
 
 // Each row of some pages, with the number of the page that it's on.
 spec fn placed_rows(all: [Page]) -> [(Int, Row)] {
-  all.flat_map(page => page.rows.map(row => (page.number, row)))
+  all.flat_map(page => placed_on(page.number, page.rows))
+}
+
+spec fn placed_on(number: Int, rows: [Row]) -> [(Int, Row)] { rows.map(row => (number, row)) }
+
+spec fn kept_places(places: [(Int, Row)], kept: Set<Int>) -> [(Int, Row)] {
+  places.filter(((_, row)) => kept.has(row.scene))
+}
+
+proof fn kept_rows_keep_their_page(number: Int, rows: [Row], kept: Set<Int>) {
+  claim placed_on(number, kept_rows(rows, kept)) == kept_places(placed_on(number, rows), kept)
+  decreases rows.size
+
+  if rows.size > 0 {
+    kept_rows_keep_their_page(number, rows[..rows.size - 1], kept)
+  }
 }
 
 // Whether `part` has the kept rows of `page`, and just what belongs above and below them.
@@ -26,7 +39,7 @@ spec fn is_left_of(part: Page, page: Page, kept: Set<Int>) -> Bool {
 
 pub fn keep_scenes(whole: [Page], kept: Set<Int>) -> List<Page> {
   // Every row of a kept scene is here once, in order, with its page's number, and no other row is.
-  claim placed_rows(result) == placed_rows(whole).filter(((_, row)) => kept.has(row.scene))
+  claim placed_rows(result) == kept_places(placed_rows(whole), kept)
   claim result.flat_map(page => page.rows) == kept_rows(whole.flat_map(page => page.rows), kept)
 
   // Each page is what's left of one in the whole script. It's neither empty nor any longer.
@@ -36,7 +49,22 @@ pub fn keep_scenes(whole: [Page], kept: Set<Int>) -> List<Page> {
     }
   }
 
-  whole.filter_map(page => what_is_left(page, kept))
+  // No page is left ending on a heading or a name.
+  claim if every page in whole { pages.ends_well(page) } {
+    every part in result { pages.ends_well(part) }
+  }
+
+  var left = List<Page>()
+  for at, page in whole {
+    invariant placed_rows(left) == kept_places(placed_rows(whole[..at]), kept)
+    invariant left.flat_map(part => part.rows)
+      == kept_rows(whole[..at].flat_map(each => each.rows), kept)
+
+    proof kept_rows_keep_their_page(page.number, page.rows, kept)
+    if what_is_left(page, kept) is some(part) { left.push(part) }
+  }
+
+  left
 }
 
 fn what_is_left(page: Page, kept: Set<Int>) -> Page? {
@@ -46,6 +74,8 @@ fn what_is_left(page: Page, kept: Set<Int>) -> Page? {
       and pages.lines_on(part) <= pages.lines_on(page)
     none => kept_rows(page.rows, kept).is_empty()
   }
+
+  claim if result is some(part) and pages.ends_well(page) { pages.ends_well(part) }
 
   rows = page.rows.filter(row => kept.has(row.scene))
   last = try rows.last()

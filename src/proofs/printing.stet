@@ -62,6 +62,11 @@ proof fn row_reads_back(row: Row) {
   require reads_true(row)
   claim say([row_line(row)], if row.kind == :dialogue { words(row.text) } else { [] })
 
+  if row.has_number {
+    prove row_line(row).skip(0, " ") == 0
+    return
+  }
+
   line = at_column(row.indent, row.text)
   indent = max(row.indent, 0)
   prove line[indent..] == row.text and line[indent] != ' '

@@ -1,0 +1,54 @@
+// Facts about what's spoken in just some of the scenes.
+part of layout
+
+spec fn spoken_in_scenes(all: [Word], kept: Set<Int>) -> [[u8]] {
+  all.flat_map(word => if word.kind == :dialogue and kept.has(word.scene) {
+    [word.text]
+  } else {
+    []
+  })
+}
+
+proof fn words_share_a_scene(kind: Kind, speaker: Str?, scene: Int, texts: [[u8]], kept: Set<Int>) {
+  claim spoken_in_scenes(as_words(kind, speaker, scene, texts), kept)
+    == if kept.has(scene) { if_spoken(kind, texts) } else { [] }
+  decreases texts.size
+
+  if texts.size > 0 {
+    words_share_a_scene(kind, speaker, scene, texts[..texts.size - 1], kept)
+  }
+}
+
+proof fn kept_rows_say(rows: [Row], kept: Set<Int>) {
+  claim spoken_in_rows(kept_rows(rows, kept)) == spoken_in_scenes(words_in_rows(rows), kept)
+  decreases rows.size
+
+  if rows.last() is some(last) {
+    kept_rows_say(rows[..rows.size - 1], kept)
+    words_share_a_scene(last.kind, last.speaker, last.scene, words(last.text), kept)
+  }
+}
+
+proof fn kept_lines_say(lines: [Line], is_numbered: Bool, kept: Set<Int>) {
+  claim spoken_in_lines(kept_lines(lines, kept))
+    == spoken_in_scenes(words_in_lines(lines, is_numbered), kept)
+  decreases lines.size
+
+  if lines.last() is some(last) {
+    kept_lines_say(lines[..lines.size - 1], is_numbered, kept)
+    words_share_a_scene(last.kind, last.speaker, last.scene, texts_in_line(last, is_numbered), kept)
+  }
+}
+
+pub proof fn kept_scenes_say_the_same(
+  rows: [Row],
+  lines: [Line],
+  is_numbered: Bool,
+  kept: Set<Int>,
+) {
+  require words_in_rows(rows) == words_in_lines(lines, is_numbered)
+  claim spoken_in_rows(kept_rows(rows, kept)) == spoken_in_lines(kept_lines(lines, kept))
+
+  kept_rows_say(rows, kept)
+  kept_lines_say(lines, is_numbered, kept)
+}
