@@ -303,11 +303,7 @@ pub fn scene_spans(pages: [Page]) -> Map<Int, Span> {
   claim every scene: Int { result.get(scene) == span_of(pages, scene) }
 
   var spans = Map<Int, Span>()
-  for at, page in pages {
-    invariant every scene: Int { spans.get(scene) == span_of(pages[..at], scene) }
-
-    extend_spans(edit spans, page)
-  }
+  for page in pages { extend_spans(edit spans, page) }
 
   spans
 }

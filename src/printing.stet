@@ -241,7 +241,6 @@ fn pages_text(all: [Page]) -> Text {
     output += page_text(page)
   }
 
-  prove all[..all.size] == all
   output
 }
 
@@ -369,7 +368,6 @@ fn span_row(span: Span?, indent: Int) -> Text {
 
   some(Span { first, last }) = span else return ""
   text = if first == last { "page {first}" } else { "pages {first}-{last}" }
-  prove text == page_row(span)
   proof padding_is_invisible(indent)
   indented(indent, text)
 }

@@ -123,9 +123,6 @@ pub fn spoken_in(lines: [Line], names: [Text]) -> Set<Int> {
   wanted = Set.of(names.map(name => cue_key(name)))
   var found = Set<Text>(), numbers = Set<Int>()
   prove every name in names { wanted.has(key_of(as_listed(name))) }
-  prove every key in wanted {
-    any name in names { key == key_of(as_listed(name)) }
-  }
 
   for at, line in lines {
     invariant every name in names {

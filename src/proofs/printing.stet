@@ -70,7 +70,6 @@ proof fn row_reads_back(row: Row) {
   line = at_column(row.indent, row.text)
   indent = max(row.indent, 0)
   prove line[indent..] == row.text and line[indent] != ' '
-  prove every at in 0..indent { line[at] == ' ' }
   prove line.skip(0, " ") == indent
   wrapping.leading_spaces_add_no_words(line, indent)
 }
@@ -83,7 +82,6 @@ proof fn rows_read_back(rows: [Row]) {
   if rows.last() is some(last) {
     rows_read_back(rows[..rows.size - 1])
     row_reads_back(last)
-    blank_text_is_silent()
   }
 }
 
