@@ -206,7 +206,8 @@ fn Kept.has(self, scene: Int) -> Bool {
   }
 }
 
-fn script_pages(whole: [Page], kept: Kept) -> Text {
+// This takes the pages so that their memory is free before the list is made.
+fn script_pages(take whole: List<Page>, kept: Kept) -> Text {
   claim match kept {
     :everything => result == text_of(sheets(whole))
     :sides(numbers) => result == text_of(sheets(sides.keep_scenes(whole, numbers)))
