@@ -196,6 +196,17 @@ pub fn screenplay(
 }
 
 fn scenes_to_keep(lines: [Line], names: [Text]) -> Kept {
+  // Sides have each scene in which one of the names speaks, and no other.
+  claim if succeeds and not names.is_empty() {
+    every scene: Int {
+      is_kept(scene, result) == any line in lines {
+        line.scene == scene and any name in names { scenes.is_cue_for(line, name) }
+      }
+    }
+  }
+
+  claim if names.is_empty() { succeeds and result is :everything }
+
   if names.is_empty() { :everything } else { :sides(scenes.spoken_in(lines, names)) }
 }
 
