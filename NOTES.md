@@ -14,10 +14,12 @@ None.
 8. Speakers with different numbers are never listed as one person.
 9. My sides have every row of every scene that I speak in, once, in order, and no row of any other scene.
 10. Each row in my sides has the same page number as in the whole script printed with the same other options.
+11. What I type after a break (`===`) is never on the same page as what I typed before it.
+12. A break never gives me an empty page or a skipped page number in the whole script.
 
 ## Other rules
 - Text is printed as it's typed: nothing is put in capitals, and each typed line starts a new row. Several blank lines count as one.
-- A speech lasts until a blank line, a heading, a transition, or a mark other than `~` and `^`. Inside it, other capitals are dialogue.
+- A speech lasts until a blank line, a break, a heading, a transition, or a mark other than `~` and `^`. Inside it, other capitals are dialogue.
 - A speaker needs no blank line after a heading or a transition. Capitals directly below action are action.
 - A name in an alphabet without capitals needs `@`, even if it has a Latin capital too. `º`, `ª` and `ß` don't count as small letters, in a name or in a heading such as `.1º ANDAR`.
 - Invisible characters around words, and the kind or number of spaces between them, don't change what a line is.
@@ -31,7 +33,11 @@ None.
 - The list has each speaker once per scene, in order of first speech, whatever their case, spacing, curled quotes or extensions other than numbers. A long name's later rows are indented. The list isn't a script page, so it has no page number of its own, and no page breaks.
 - A name keeps all of its numbers, in order, and they're compared as they're written, so `(1)`, `(01)` and `(#1)` are three people. Invisible characters in a number are left out.
 - Tabs and form feeds become spaces. Other control characters, apart from line breaks, become U+FFFD.
-- A screenplay with no text prints nothing.
+- A screenplay with no text, or with nothing but breaks, prints nothing.
+- Invisible characters in a break don't count, as in a heading, so a line that looks like `===` is one.
+- A break right below a heading or a name still ends the page, which gets a closing line (rule 4). If there's no room for that line, the heading or name goes on the next page, and the break ends that one.
+- A speech that goes on after a break, with `~` or `^`, has run over, so it gets `(MORE)` and its name again (rule 5).
+- A break ends the page even where that parts a direction from its dialogue, leaves one row alone, or starts the next page with a transition.
 - With `--numbered`, a heading wraps in what its number leaves of the 60 columns, and its later rows line up under its own first character. Pages then break by the usual rules.
 - What comes before the first heading has no number. It has an entry in the list only if someone speaks there, or there's no heading at all.
 - In sides, what's left of a page moves up, with no blank line above its first row and one between two scenes. A page with nothing left isn't printed, and gets no form feed.
