@@ -38,7 +38,7 @@ test "only the first row of a line has a blank line above it" {
 test "no row runs off the side" (kind: Kind, word: Text, count: u8, scene: Size) {
   text = word.repeat(count)
   for row in rows_of(
-    Line { kind, text, is_spaced: true, speaker: none, scene },
+    Line { kind, text, is_spaced: true, starts_page: false, speaker: none, scene },
     each(false, true),
   ) {
     expect 0 <= row.indent <= page_width - unicode.display_width(row.text)

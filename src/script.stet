@@ -1,13 +1,14 @@
 // Works out what each line of a screenplay is, from its shape and its neighbors.
 import ./shapes { Kind, Shape, TypedLine }
 
-// A line that isn't blank.
+// A line that isn't blank or a break.
 pub data Line {
   kind: Kind,
   text: Str,
-  is_spaced: Bool,  // whether it's printed with a blank line above it
-  speaker: Str?,    // for dialogue or a direction, the name at the top of its speech
-  scene: Int,       // the number of its scene, which is 0 before the first heading
+  is_spaced: Bool,    // whether it's printed with a blank line above it
+  starts_page: Bool,  // whether it's the first line after a break
+  speaker: Str?,      // for dialogue or a direction, the name at the top of its speech
+  scene: Int,         // the number of its scene, which is 0 before the first heading
 }
 
 // A line break in either would print text outside its column.
@@ -25,21 +26,24 @@ pub spec fn may_adjoin(above: Str?, below: Str?) -> Bool {
   above is none or below is none or above == below
 }
 
-// Whether a line belongs below a speaker's name. Here and below, a blank line's kind is none.
+// Whether a line belongs below a speaker's name. Here and below, a blank line's kind is none,
+// and so is a break's.
 fn is_speech(kind: Kind?) -> Bool { kind == :dialogue or kind == :direction }
 
-// The positions of the lines that aren't blank, among the first `count`.
-spec fn not_blank(lines: [TypedLine], count: Int) -> [Int] {
-  range_list(0, count).filter(at => lines.get(at) is some(line) and line.shape != :blank)
+spec fn is_gap(line: Shape) -> Bool { line is :blank | :page_break }
+
+// The positions of the lines that aren't blank or breaks, among the first `count`.
+spec fn with_text(lines: [TypedLine], count: Int) -> [Int] {
+  range_list(0, count).filter(at => lines.get(at) is some(line) and not is_gap(line.shape))
 }
 
 pub fn parse(text: Str) -> List<Line> {
   spec as_typed = shapes.read_lines(text.lines())
   spec classified = classify(as_typed.map(line => line.shape))
 
-  // Each typed line that isn't blank is here once, in order, with its own text and kind.
-  claim result.size == not_blank(as_typed, as_typed.size).size
-  claim every i, at in not_blank(as_typed, as_typed.size) {
+  // Each typed line that isn't blank or a break is here once, in order, with its own text and kind.
+  claim result.size == with_text(as_typed, as_typed.size).size
+  claim every i, at in with_text(as_typed, as_typed.size) {
     result[i].text == as_typed[at].text and result[i].kind == classified[at]
   }
 
@@ -65,19 +69,21 @@ pub fn parse(text: Str) -> List<Line> {
 
   typed = shapes.read_lines(text.lines())
   kinds = classify(typed.map(line => line.shape))
-  var lines = List<Line>(), scene = 0
+  var lines = List<Line>(), scene = 0, starts_page = false
   for at, line in typed {
-    invariant lines.size == not_blank(typed, at).size
-    invariant every i, from in not_blank(typed, at) {
+    invariant lines.size == with_text(typed, at).size
+    invariant every i, from in with_text(typed, at) {
       lines[i].text == typed[from].text and lines[i].kind == kinds[from]
     }
 
+    if line.shape == :page_break { starts_page = true }
     kind = kinds[at] else continue
     above = if at > 0 { kinds[at - 1] } else { none }
     speaker = if is_speech(kind) { current_speaker(lines.last()) } else { none }
     if kind == :heading { scene += 1 }
     is_spaced = not is_joined(above, kind)
-    lines.push(Line { kind, text: line.text, is_spaced, speaker, scene })
+    lines.push(Line { kind, text: line.text, is_spaced, starts_page, speaker, scene })
+    starts_page = false
   }
 
   lines
@@ -105,8 +111,8 @@ spec fn leads_to_dialogue(kinds: [Kind?], at: Int) -> Bool {
 fn classify(lines: [Shape]) -> List<Kind?> {
   claim result.size == lines.size
 
-  // Only blank lines are left out.
-  claim every i in 0..lines.size { (result[i] is none) == (lines[i] == :blank) }
+  // Only blank lines and breaks are left out.
+  claim every i in 0..lines.size { (result[i] is none) == is_gap(lines[i]) }
 
   // A mark always wins.
   claim every i in 0..lines.size {
@@ -122,7 +128,7 @@ fn classify(lines: [Shape]) -> List<Kind?> {
 
   // Capitals that open a paragraph, with ordinary text right below, are always a speaker.
   claim every i in 0..lines.size - 1 {
-    if (i == 0 or lines[i - 1] == :blank) and lines[i] == :capitals and lines[i + 1] == :plain {
+    if (i == 0 or is_gap(lines[i - 1])) and lines[i] == :capitals and lines[i + 1] == :plain {
       result[i] == :speaker and result[i + 1] == :dialogue
     }
   }
@@ -169,7 +175,7 @@ fn kind_at(lines: [Shape], at: Size, above: Kind?) -> Kind? {
 
   is_in_speech = above == :speaker or is_speech(above)
   match lines[at] {
-    :blank => none
+    :blank | :page_break => none
     :forced(kind) => kind
     :like_heading => :heading
     :like_transition => :transition

@@ -43,8 +43,15 @@ test "a mark overrides the context" {
 }
 
 test "forced dialogue carries a speech over a blank line, but not over action" {
-  expect parse("ANN\nOne.\n\n~Two.")[2]
-    == Line { kind: :dialogue, text: "Two.", is_spaced: true, speaker: "ANN", scene: 0 }
+  expect parse("ANN\nOne.\n\n~Two.")[2] == Line {
+    kind: :dialogue,
+    text: "Two.",
+    is_spaced: true,
+    starts_page: false,
+    speaker: "ANN",
+    scene: 0,
+  }
+
   expect parse("ANN\nOne.\n\nRain.\n\n~Two.")[3].speaker is none
 }
 
@@ -74,6 +81,7 @@ test "pasted text is read as it looks" {
 table Numbered | text: Str                | heading: Str {
   blank        | ""                       | ""
   looks_blank  | " \u{200b}"              | ""
+  page_break   | "==="                    | ""
   name         | "ANN"                    | ""
   prose        | "Rain."                  | ""
   direction    | "(softly)"               | ""
@@ -93,7 +101,7 @@ test "a dot before a digit is a mark just where it opens a paragraph without sma
 ) {
   var expected = List<(Bool, Str)>(), opens_paragraph = true
   for line in typed {
-    is_blank = line is :blank | :looks_blank
+    is_blank = line is :blank | :looks_blank | :page_break
     is_heading = opens_paragraph and not line.heading.is_empty()
     if not is_blank {
       expected.push((is_heading, if is_heading { line.heading } else { line.text.trim() }))
@@ -131,4 +139,16 @@ test "each limit in README.md has its way round" {
     ("@ANN\n（笑）", "speaker dialogue", "@ANN\n^（笑）", "speaker direction"),
   )
   expect kinds_of(text) == as_typed and kinds_of(marked) == as_marked
+}
+
+test "the first line after any number of breaks starts a page" {
+  lines = parse("a\n===\nb\nc\n\n===\n\n====\n\nd\n\ne\n===")
+  expect lines.map(line => (line.text, line.starts_page))
+    == [("a", false), ("b", true), ("c", false), ("d", true), ("e", false)]
+}
+
+test "a break is a blank line to the lines around it" (typed: List<Numbered>) {
+  with_breaks = typed.map(line => line.text).join("\n")
+  with_blanks = with_breaks.replace("===", "")
+  expect parse(with_breaks).map(line => Line { ..line, starts_page: false }) == parse(with_blanks)
 }

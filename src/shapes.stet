@@ -1,4 +1,5 @@
-// What each typed line looks like. All that counts of its neighbors is a blank line above it.
+// What each typed line looks like. All that counts of its neighbors is a blank line or a
+// break above it.
 import unicode
 
 // What a line is in the screenplay, and the mark that forces it.
@@ -13,6 +14,7 @@ pub table Kind | mark: Str {
 
 pub type Shape =
   | blank
+  | page_break
   | forced(Kind)
   | like_heading
   | like_transition
@@ -58,10 +60,11 @@ spec fn has_small_letter(text: Str) -> Bool {
 }
 
 pub fn read_lines(lines: [Str]) -> List<TypedLine> {
-  // A line opens a paragraph if it's the first, or follows a blank one.
+  // A line opens a paragraph if it's the first, or follows a blank one or a break.
   claim result.size == lines.size
   claim every i in 0..lines.size {
-    result[i] == read_line(lines[i], opens_paragraph: i == 0 or result[i - 1].shape == :blank)
+    opens_paragraph = i == 0 or result[i - 1].shape is :blank | :page_break
+    result[i] == read_line(lines[i], opens_paragraph)
   }
 
   claim every i in 0..lines.size { lines[i].has('\n') or not result[i].text.has('\n') }
@@ -69,7 +72,8 @@ pub fn read_lines(lines: [Str]) -> List<TypedLine> {
   var typed = List<TypedLine>()
   typed.reserve(lines.size)
   for at, line in lines {
-    typed.push(read_line(line, opens_paragraph: at == 0 or typed[at - 1].shape == :blank))
+    opens_paragraph = at == 0 or typed[at - 1].shape is :blank | :page_break
+    typed.push(read_line(line, opens_paragraph))
   }
 
   typed
@@ -147,11 +151,19 @@ fn is_kept_among_capitals(char: Char) -> Bool { char is 'º' | 'ª' | 'ß' }
 
 fn unmarked_shape(text: Str) -> Shape {
   if is_invisible(text) { return :blank }
+  if is_page_break(text) { return :page_break }
   seen = as_seen(text)
   if opens_like_heading(seen) { return :like_heading }
   if last_parentheses_start(seen) == 0 { return :parenthesized }
   if not is_in_capitals(bare_name(text)) { return :plain }
   if is_transition(seen) { :like_transition } else { :capitals }
+}
+
+// Whether all that shows is three or more equals signs, with no space between them.
+fn is_page_break(text: Str) -> Bool {
+  text.chars.all(char => char == '=' or is_unseen(char))
+    and text.count("=") >= 3
+    and not as_seen(text).has(' ')
 }
 
 // Pasted text may hold characters such as a zero-width space, which the writer can't see.

@@ -33,6 +33,13 @@ test "a line with nothing to see is blank" {
   expect shape(each("", "  ", "\u{a0}", " \u{200b}")) == :blank
 }
 
+test "a break is three or more equals signs, and nothing else that shows" {
+  expect shape(each("===", "  ====  ", "=".repeat(200), "=\u{200b}==")) == :page_break
+  expect shape(each("=", "==", "==\u{200b}", "= = =", "=== ===", "===\u{a0}=", "===.", "＝＝＝"))
+    == :plain
+  expect shape("=== ACT TWO ===") == :capitals
+}
+
 test "a mark forces the kind, and is removed" {
   (mark, kind) = each(
     (".", Kind.heading),
@@ -42,7 +49,7 @@ test "a mark forces the kind, and is removed" {
     ("^", Kind.direction),
     (">", Kind.transition),
   )
-  text = each("INT. BARN", "ANN", "McCoy", "(softly)")
+  text = each("INT. BARN", "ANN", "McCoy", "(softly)", "===")
   expect read_anywhere(mark + each("", " ") + text) == TypedLine { shape: :forced(kind), text }
 }
 
@@ -83,6 +90,8 @@ test "a line's shape doesn't depend on what can't be seen around its words" (
 ) {
   (line, expected) = each(
     ("", Shape.blank),
+    ("===", Shape.page_break),
+    ("= = =", Shape.plain),
     ("INT BARN", Shape.like_heading),
     ("EXT. ROAD", Shape.like_heading),
     ("INT", Shape.capitals),
