@@ -14,8 +14,9 @@ pub data Row {
   kind: Kind,
   text: Str,
   indent: Int,
-  is_spaced: Bool,  // whether there's a blank line above it, unless it's first on its page
-  speaker: Str?,    // for dialogue or a direction, the name at the top of its speech
+  is_spaced: Bool,    // whether there's a blank line above it, unless it's first on its page
+  starts_page: Bool,  // whether it's the first row after a break
+  speaker: Str?,      // for dialogue or a direction, the name at the top of its speech
   scene: Int,
   has_number: Bool,  // whether the scene's number is printed in place of the indent
 }
@@ -162,6 +163,7 @@ fn rows_of(line: Line, is_numbered: Bool) -> List<Row> {
       text,
       indent: number_width + indent_of(line.kind, text, is_on_right, is_first: at == 0),
       is_spaced: line.is_spaced and at == 0,
+      starts_page: line.starts_page and at == 0,
       speaker: line.speaker,
       scene: line.scene,
       has_number: has_number and at == 0,

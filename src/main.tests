@@ -846,3 +846,296 @@ test "a name that speaks nowhere is refused, and nothing is printed" with scenar
       }
   })
 }
+
+const acts = """
+  INT. BARN - DAY
+
+  ANN
+  Who left the gate open?
+
+  END OF ACT ONE
+
+  ===
+
+  EXT. ROAD - DAY
+
+  Sheep, as far as the bend.
+
+  BOB
+  Not me.
+
+  ===
+
+  INT. KITCHEN - NIGHT
+
+  ANN
+  Forty-one. We had forty.
+
+  """
+
+test "a break starts a new page, and the numbers go on" with scenarios {
+  stdout = """
+
+                                                              1.
+
+    INT. BARN - DAY
+
+                          ANN
+              Who left the gate open?
+
+    END OF ACT ONE
+    \u{c}
+                                                              2.
+
+    EXT. ROAD - DAY
+
+    Sheep, as far as the bend.
+
+                          BOB
+              Not me.
+    \u{c}
+                                                              3.
+
+    INT. KITCHEN - NIGHT
+
+                          ANN
+              Forty-one. We had forty.
+    \u{c}
+    WHO SPEAKS IN EACH SCENE
+
+    1. INT. BARN - DAY
+         ANN
+
+    2. EXT. ROAD - DAY
+         BOB
+
+    3. INT. KITCHEN - NIGHT
+         ANN
+
+    """
+  with_tool(() => {
+    expect run_command("", input: acts) == CommandResult { stdout }
+  })
+}
+
+test "breaks at either end do nothing, and several count as one" with scenarios {
+  input = "===\n\nThe barn burns.\n\n===\n\n  ======  \n===\n\nAshes.\n\n===\n"
+  stdout = """
+
+                                                              1.
+
+    The barn burns.
+    \u{c}
+                                                              2.
+
+    Ashes.
+
+    """
+  with_tool(() => {
+    expect run_command("--only pages", input) == CommandResult { stdout }
+  })
+}
+
+test "a break needs no blank lines around it" with scenarios {
+  input = """
+    INT. BARN - DAY
+
+    ANN
+    Run.
+    ===
+    BOB
+    Where to?
+
+    The roof falls.
+    ===
+    .10 YEARS LATER
+
+    Nettles.
+
+    """
+  stdout = """
+
+                                                              1.
+
+    INT. BARN - DAY
+
+                          ANN
+              Run.
+    \u{c}
+                                                              2.
+
+                          BOB
+              Where to?
+
+    The roof falls.
+    \u{c}
+                                                              3.
+
+    10 YEARS LATER
+
+    Nettles.
+    \u{c}
+    WHO SPEAKS IN EACH SCENE
+
+    1. INT. BARN - DAY
+         ANN
+         BOB
+
+    2. 10 YEARS LATER
+         (nobody speaks)
+
+    """
+  with_tool(() => { expect run_command("", input) == CommandResult { stdout } })
+}
+
+test "what only looks like a break, or is marked, is printed" with scenarios {
+  input = """
+    The sign reads:
+    ==
+    = = =
+    === KEEP OUT ===
+    !===
+
+    ANN
+    It just says
+    ~===
+    and nothing else.
+
+    """
+  stdout = """
+
+                                                              1.
+
+    The sign reads:
+    ==
+    = = =
+    === KEEP OUT ===
+    ===
+
+                          ANN
+              It just says
+              ===
+              and nothing else.
+
+    """
+  with_tool(() => {
+    expect run_command("--only pages", input) == CommandResult { stdout }
+  })
+}
+
+test "a break where the page would end anyway adds no page" with scenarios {
+  input = "One.\n\nTwo.\n\nThree.\nFour.\n\n===\n\nFive.\n\nSix.\n\nSeven.\n\nEight.\n\n===\n\nFADE IN:\n\nNine.\n"
+  stdout = """
+
+                                                              1.
+
+    One.
+
+    Two.
+
+    Three.
+    Four.
+    \u{c}
+                                                              2.
+
+    Five.
+
+    Six.
+
+    Seven.
+    \u{c}
+                                                              3.
+
+    Eight.
+    \u{c}
+                                                              4.
+
+    FADE IN:
+
+    Nine.
+
+    """
+  with_tool(() => {
+    expect run_command("--lines 6 --only pages", input) == CommandResult { stdout }
+  })
+}
+
+test "sides have the page numbers of the script with its breaks" with scenarios {
+  stdout = """
+
+                                                              1.
+
+    1. INT. BARN - DAY
+
+                          ANN
+              Who left the gate open?
+
+    END OF ACT ONE
+    \u{c}
+                                                              3.
+
+    3. INT. KITCHEN - NIGHT
+
+                          ANN
+              Forty-one. We had forty.
+    \u{c}
+    WHO SPEAKS IN EACH SCENE
+
+    1. INT. BARN - DAY
+       page 1
+         ANN
+
+    3. INT. KITCHEN - NIGHT
+       page 3
+         ANN
+
+    """
+  with_tool(() => {
+    expect run_command("--numbered --sides ann", input: acts) == CommandResult { stdout }
+  })
+}
+
+test "a scene goes on over a break" with scenarios {
+  input = """
+    INT. BARN - DAY
+
+    ANN
+    Wait here.
+
+    ===
+
+    An hour goes by.
+
+    BOB
+    Ann?
+
+    ===
+
+    EXT. ROAD - DAY
+
+    Dust.
+
+    """
+  stdout = """
+    WHO SPEAKS IN EACH SCENE
+
+    1. INT. BARN - DAY
+       pages 1-2
+         ANN
+         BOB
+
+    2. EXT. ROAD - DAY
+       page 3
+         (nobody speaks)
+
+    """
+  with_tool(() => {
+    expect run_command("--numbered --only speakers", input) == CommandResult { stdout }
+  })
+}
+
+test "a script with nothing but breaks is empty" with scenarios {
+  with_tool(() => {
+    expect run_command("", input: "===\n\n====\n") == CommandResult {}
+  })
+}

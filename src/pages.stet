@@ -8,7 +8,7 @@ pub type Height = Int where it >= 6
 
 pub table Footer | text: Str {
   more           | "(MORE)"           // a speech runs over
-  continued      | "(CONTINUED)"      // the page has nothing but headings and names
+  continued      | "(CONTINUED)"      // a break follows a label, or the page has only labels
   end_of_script  | "(END OF SCRIPT)"  // the script stops at a heading or a name
   end_of_scene   | "(END OF SCENE)"   // in sides, what came after a name was taken out
 }
@@ -202,7 +202,8 @@ fn first_page(rows: [Row], name: [Text], height: Height, number: Int) -> Page {
   Page { number, repeated_name: name, rows: rows[..end], footer: footer_at(rows, end) }
 }
 
-// Returns how many rows to put in `room` lines: up to the last of the best breaks that fit.
+// Returns how many rows to put in `room` lines: up to the last of the best breaks that fit. It
+// never goes past a break that the writer typed.
 fn best_end(rows: [Row], room: Int) -> Int {
   require rows.size > 0, room >= 2
   claim 0 < result <= rows.size
@@ -226,6 +227,7 @@ fn best_end(rows: [Row], room: Int) -> Int {
       every i in 0..if lines < room { at } else { best } { is_lead_in(rows[i]) }
     }
 
+    if rows[at].starts_page { break }
     lines += if rows[at].is_spaced { 2 } else { 1 }
     if lines > room { break }
 
@@ -241,6 +243,7 @@ fn break_at(rows: [Row], end: Int) -> Break {
   require 0 < end <= rows.size
 
   next = rows.get(end) else return :clean
+  if next.starts_page { return :clean }
   last = rows[end - 1]
   if is_label(last) {
     return if next.is_spaced { :after_label } else { :inside_label }

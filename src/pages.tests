@@ -81,3 +81,34 @@ test "a scene's span runs from the first page that holds any of it to the last" 
   expect spans.map((scene, span) => (scene, span.first, span.last))
     == [(0, 1, 1), (1, 1, 3), (2, 3, 3), (3, 4, 4)]
 }
+
+test "a break ends the page once, wherever it falls" {
+  expect paged("a\n===\nb") == ["a", "b"]
+  expect paged("a\nb\nc\nd\ne\nf\n===\ng") == ["a|b|c|d|e|f", "g"]
+  expect paged("a\nb\nc\nd\ne\nf\ng\n===\nh") == ["a|b|c|d|e", "f|g", "h"]
+  expect paged("a\n===\n{"x".repeat(61)}") == ["a", "{"x".repeat(60)}|x"]
+}
+
+test "a break ends the page even where it would otherwise end early" {
+  expect paged("a\n\nb\n===\nCUT TO:") == ["a|b", "CUT TO:"]
+  expect paged("ANN\n1\n2\n(beat)\n===\n~3") == ["ANN|1|2|(beat)|(MORE)", "ANN (CONT'D)|3"]
+}
+
+test "a break below a heading or a name leaves a footer there" {
+  expect paged("a\n\nINT. BARN\n===\nb") == ["a|INT. BARN|(CONTINUED)", "b"]
+  expect paged("a\n\n@ANN\n===\nb") == ["a|ANN|(CONTINUED)", "b"]
+  expect paged("a\n\n@ANN\n===\n~1") == ["a|ANN|(MORE)", "ANN (CONT'D)|1"]
+  expect paged("a\n\nINT. BARN\n===") == ["a|INT. BARN|(END OF SCRIPT)"]
+}
+
+test "a speech that goes on after a break is continued" {
+  expect paged("ANN\n1\n===\n~2\n===\n^beat")
+    == ["ANN|1|(MORE)", "ANN (CONT'D)|2|(MORE)", "ANN (CONT'D)|beat"]
+  expect paged("ANN\n1\n===\na") == ["ANN|1", "a"]
+}
+
+test "what's above a break runs over if there's no room for its footer" {
+  expect paged("a\nb\nc\nd\n\nINT. BARN\n===\ne") == ["a|b|c|d", "INT. BARN|(CONTINUED)", "e"]
+  expect paged("ANN\n1\n2\n3\n4\n5\n===\n~6")
+    == ["ANN|1|2|3|(MORE)", "ANN (CONT'D)|4|5|(MORE)", "ANN (CONT'D)|6"]
+}

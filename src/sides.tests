@@ -34,3 +34,8 @@ test "(END OF SCENE) closes a page that's left ending on a name, and only there"
   expect left("@ANN\n.A\n@BOB\n.B\nb", [0]) == ["1: ANN|(END OF SCENE)"]
   expect left("@ANN\n.A\na\n.B\nANN\n1", [0, 2], 55) == ["1: ANN|B|ANN|1"]
 }
+
+test "a break doesn't end a scene, and one in a scene that's taken out still counts" {
+  text = ".A\na\n===\nb\n.B\nc\n===\nd\n.C\ne"
+  expect left(text, [1, 3], 55) == ["1: A|a", "2: b", "3: C|e"]
+}
