@@ -30,6 +30,7 @@ pub type Paragraph =
   | after_blank_line(Turn, List<Turn>)  // goes on with the speech above, if there is one
   | run_on_heading(FewWords)            // this and the next have no blank line above them
   | run_on_transition
+  | page_break(is_run_on: Bool)
 
 pub type Column = left | dialogue | direction | name | right
 
@@ -37,11 +38,13 @@ pub type Column = left | dialogue | direction | name | right
 pub data Word { column: Column, speaker: Text, text: Text }
 pub data Scene { heading: Text, speakers: List<Text> = [] }
 
-// The first of `scenes` is what comes before any heading.
+// The first of `scenes` is what comes before any heading. `breaks` has the number of words that
+// were typed above each break.
 pub data Draft {
   text: Text = "",
   words: List<Word> = [],
   scenes: List<Scene> = [Scene { heading: "" }],
+  breaks: List<Int> = [],
   speaker: Text = "",
 }
 
@@ -52,8 +55,8 @@ pub fn Draft.new(paragraphs: [Paragraph]) -> Draft {
 }
 
 fn Draft.write(edit self, paragraph: Paragraph) {
-  if paragraph is not :after_blank_line(_, _) { @speaker = "" }
-  if paragraph is :run_on_heading(_) | :run_on_transition { _ = @text.pop() }
+  if paragraph is not :after_blank_line(_, _) | :page_break(_) { @speaker = "" }
+  if paragraph is :run_on_heading(_) | :run_on_transition | :page_break(true) { _ = @text.pop() }
   match paragraph {
     :heading(words) | :run_on_heading(words) => @open_scene("", "INT. {@new_words(words)}")
     :forced_heading => @open_scene(".", "THE BARN")
@@ -69,6 +72,10 @@ fn Draft.write(edit self, paragraph: Paragraph) {
     }
     :silent_speaker(name) => @open_speech("@", name)
     :transition | :run_on_transition => @type_line(:right, "", "CUT TO:")
+    :page_break(_) => {
+      @text += "===\n"
+      @breaks.push(@words.size)
+    }
     :forced_transition => @type_line(:right, ">", @new_words(2))
     :speech(name, first, rest) => {
       @open_speech(name.mark, name)

@@ -1,3 +1,4 @@
+import ./drafts { Draft, Paragraph }
 import ./script
 
 // Shows each page as its lines with a bar between them, leaving out the blank ones.
@@ -111,4 +112,22 @@ test "what's above a break runs over if there's no room for its footer" {
   expect paged("a\nb\nc\nd\n\nINT. BARN\n===\ne") == ["a|b|c|d", "INT. BARN|(CONTINUED)", "e"]
   expect paged("ANN\n1\n2\n3\n4\n5\n===\n~6")
     == ["ANN|1|2|3|(MORE)", "ANN (CONT'D)|4|5|(MORE)", "ANN (CONT'D)|6"]
+}
+
+type ShortHeight = Int where 6 <= it <= 20
+
+test "a break where a page would have ended anyway adds no page" (
+  paragraphs: List<Paragraph>,
+  height: ShortHeight,
+) {
+  draft = Draft(paragraphs)
+  rows = layout.lay_out(script.parse(draft.text))
+  usual = paginate(rows, height)
+  var top = 0
+  for page in usual {
+    var with_break = copy rows
+    with_break[top].starts_page = true
+    expect paginate(with_break, height).size <= usual.size
+    top += page.rows.size
+  }
 }

@@ -80,7 +80,8 @@ fn check_pages(printed: Str, draft: Draft, height: PageHeight) {
 
     words = read_words(lines[..lines.size - Int(has_footer)])
     expect words[repeated_size].speaker == repeated
-    for word in words[repeated_size..] {
+    for at, word in words[repeated_size..] {
+      expect at == 0 or not draft.breaks.has(seen.size)
       seen.push(if word.speaker == repeated { Word { ..word, speaker } } else { word })
     }
 
@@ -91,21 +92,41 @@ fn check_pages(printed: Str, draft: Draft, height: PageHeight) {
 }
 
 test "the printed pages keep every rule" (paragraphs: List<Paragraph>, height: PageHeight) {
-  if paragraphs.is_empty() { return }
   draft = Draft(paragraphs)
+  if draft.words.is_empty() { return }
   check_pages(screenplay(draft.text, height, :pages), draft, height)
 }
 
 test "numbered pages keep every rule" (paragraphs: List<Paragraph>, height: PageHeight) {
-  if paragraphs.is_empty() { return }
   draft = Draft(paragraphs)
+  if draft.words.is_empty() { return }
   printed = screenplay(draft.text, height, :pages, is_numbered: true)
   check_pages(without_numbers(printed, draft), draft, height)
 }
 
+// Returns what's below each page's number.
+fn page_bodies(text: Str, height: PageHeight) -> List<Text> {
+  printed = screenplay(text, height, :pages)
+  if printed.is_empty() { return [] }
+  printed.split('\u{c}').map(page => page.lines()[3..].join("\n"))
+}
+
+test "what's on each side of a break is paged as if it were a script of its own" (
+  first: List<Paragraph>,
+  second: List<Paragraph>,
+  height: PageHeight,
+) {
+  // The second act opens with a heading, so that no speech goes on into it.
+  (above, below) = (Draft(first).text, ".ACT TWO\n" + Draft(second).text)
+  (stops, goes_on) = ("(END OF SCRIPT)".pad_start(60), "(CONTINUED)".pad_start(60))
+  expect page_bodies("{above}===\n{below}", height)
+    == page_bodies(above, height).map(page => page.replace(stops, goes_on))
+      + page_bodies(below, height)
+}
+
 test "the printed list has each scene, with just its speakers" (paragraphs: List<Paragraph>) {
-  if paragraphs.is_empty() { return }
   draft = Draft(paragraphs)
+  if draft.words.is_empty() { return }
   var expected: List<Text> = ["WHO SPEAKS IN EACH SCENE"]
   for number, scene in draft.scenes {
     if number == 0 and scene.speakers.is_empty() and draft.scenes.size > 1 { continue }
@@ -156,8 +177,8 @@ test "the numbered list has each scene's pages, and is otherwise the same" (
   paragraphs: List<Paragraph>,
   height: PageHeight,
 ) {
-  if paragraphs.is_empty() { return }
   draft = Draft(paragraphs)
+  if draft.words.is_empty() { return }
   placed = read_places(screenplay(draft.text, height, :pages, is_numbered: true))
   margin = " ".repeat("{draft.scenes.size - 1}. ".size)
   entries = list_entries(screenplay(draft.text, height, :speakers))
@@ -237,6 +258,7 @@ table Scrap  | text: Str {
   direction  | "\n^"
   dialogue   | "\n~"
   transition | "\n>"
+  page_break | "\n===\n"
   open       | "("
   close      | ")"
   space      | " "

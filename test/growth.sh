@@ -55,3 +55,16 @@ format_quickly 'a name with a wide gap' --lines 6
 awk 'BEGIN { for (n = 1; n <= 100000; n++) printf ".A\nN%d\na\n\n", n % 10000 }' > in
 format_quickly 'numbered sides' --lines 6 --numbered $(seq -f '--sides=N%g' 1 2 9999)
 [ "$(grep -c '^ *page ' out)" -eq 50000 ]
+
+# Many breaks: in a row, and all through the speech of a long name. Then one long break.
+{ echo a; yes '===' | head -n 500000; echo b; } > in
+format_quickly 'a run of breaks'
+[ "$(tr -cd '\f' < out | wc -c)" -eq 2 ]
+
+{ printf @; repeat A 400000; echo; yes "$(printf '===\n~a')" | head -n 200000; } > in
+format_quickly 'a long name over many breaks'
+[ "$(grep -c '(MORE)' out)" -eq 100000 ]
+
+{ echo a; repeat = 5000000; printf '\nb\n'; } > in
+format_quickly 'a long break'
+[ "$(tr -cd '\f=' < out | wc -c)" -eq 2 ]

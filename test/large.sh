@@ -24,6 +24,13 @@ printf '\n%60s\n\n19982. INT. ROOM 19982\n\nRain.\n\n%33s\n%24s\n%10s%s\n' \
   "$page." 'ACTOR 19982' '(softly)' '' "$word" > expected
 cmp expected out
 
+# With a break above each heading, every scene is on the page that has its own number.
+sed 's/^INT/===\nINT/' long > acts
+"$PROGRAM" --numbered acts > out
+grep -o 'w[0-9][0-9]*' out | cmp typed -
+sed -n 's/^ *page //p' out > printed
+seq 20000 | cmp printed -
+
 million() { head -c 1000000 /dev/zero | tr '\0' "$1"; echo; }
 { million A; million z; } > wide
 "$PROGRAM" wide > out
