@@ -76,6 +76,21 @@ spec fn as_words(kind: Kind, speaker: Str?, scene: Int, texts: [[u8]]) -> [Word]
   texts.map(text => Word { kind, speaker, scene, text })
 }
 
+// Where the breaks are, as the number of words above each.
+pub spec fn breaks_in_lines(lines: [Line], is_numbered: Bool) -> [Int] {
+  last = lines.last() else return []
+  above = lines[..lines.size - 1]
+  before = breaks_in_lines(above, is_numbered)
+  if last.starts_page { before + [words_in_lines(above, is_numbered).size] } else { before }
+}
+
+pub spec fn breaks_in_rows(rows: [Row]) -> [Int] {
+  last = rows.last() else return []
+  above = rows[..rows.size - 1]
+  before = breaks_in_rows(above)
+  if last.starts_page { before + [words_in_rows(above).size] } else { before }
+}
+
 // Dialogue starts at column 10, and nothing else does, unless it's a transition that reaches there
 // or a heading whose number does.
 pub spec fn is_in_column(row: Row) -> Bool {
@@ -114,8 +129,18 @@ pub fn lay_out(lines: [Line], is_numbered: Bool = false) -> List<Row> {
   // Speeches that are apart stay apart.
   claim if script.are_speeches_apart(lines) { are_speeches_apart(result) }
 
+  // Each break stays between the same two words, and none is added.
+  claim if script.are_speeches_apart(lines) {
+    breaks_in_rows(result) == breaks_in_lines(lines, is_numbered)
+  }
+
   var rows = List<Row>()
   for at, line in lines {
+    invariant words_in_rows(rows) == words_in_lines(lines[..at], is_numbered)
+    invariant if script.are_speeches_apart(lines) {
+      breaks_in_rows(rows) == breaks_in_lines(lines[..at], is_numbered)
+    }
+
     invariant if script.are_speeches_apart(lines) {
       are_speeches_apart(rows)
         and if at == 0 {
@@ -125,7 +150,9 @@ pub fn lay_out(lines: [Line], is_numbered: Bool = false) -> List<Row> {
         }
     }
 
-    rows.append(rows_of(line, is_numbered))
+    more = rows_of(line, is_numbered)
+    proof only_the_first_breaks(rows, more)
+    rows.append(more)
   }
 
   rows
@@ -139,6 +166,8 @@ fn rows_of(line: Line, is_numbered: Bool) -> List<Row> {
   claim every row in result {
     is_in_column(row) and (line.text.has('\n') or not row.text.has('\n'))
   }
+
+  claim every i, row in result { row.starts_page == (line.starts_page and i == 0) }
 
   // A numbered heading has its number on its first row, and only there.
   claim every row in result { is_lined_up(row, is_numbered) }

@@ -50,9 +50,16 @@ spec fn only_labels_fit(rows: [Row], room: Int) -> Bool {
   }
 }
 
-// Whether ending a page after `end` rows would part a direction from the rest of its speech.
+// Whether a page that ends after `end` rows does so with neither a break nor the script's end
+// there.
+spec fn ends_by_itself(rows: [Row], end: Int) -> Bool {
+  0 < end < rows.size and not rows[end].starts_page
+}
+
+// Whether ending a page after `end` rows would part a direction from the rest of its speech,
+// unasked.
 spec fn parts_direction(rows: [Row], end: Int) -> Bool {
-  0 < end < rows.size
+  ends_by_itself(rows, end)
     and rows[end - 1].kind == :direction
     and rows[end].kind is :dialogue | :direction
 }
@@ -60,6 +67,33 @@ spec fn parts_direction(rows: [Row], end: Int) -> Bool {
 spec fn is_lead_in(row: Row) -> Bool { is_heading_or_name(row) or row.kind == :direction }
 
 spec fn rows_on(pages: [Page]) -> [Row] { pages.flat_map(page => page.rows) }
+
+pub spec fn has_no_break_inside(rows: [Row]) -> Bool {
+  every i in 1..rows.size { not rows[i].starts_page }
+}
+
+// Where the pages begin, as the number of words on those before each.
+pub spec fn page_tops(pages: [Page]) -> [Int] {
+  if pages.is_empty() { return [] }
+  before = pages[..pages.size - 1]
+  page_tops(before) + [layout.words_in_rows(rows_on(before)).size]
+}
+
+pub proof fn breaks_are_page_tops(pages: [Page]) {
+  require every page in pages { has_no_break_inside(page.rows) }
+  claim every place in layout.breaks_in_rows(pages.flat_map(page => page.rows)) {
+    page_tops(pages).has(place)
+  }
+
+  decreases pages.size
+
+  if pages.last() is some(last) {
+    before = pages[..pages.size - 1]
+    breaks_are_page_tops(before)
+    layout.only_the_first_breaks(rows_on(before), last.rows)
+    prove rows_on(pages) == rows_on(before) + last.rows
+  }
+}
 
 // Whether `rows` are the name of `speaker`, as it's repeated above the rest of a speech.
 pub spec fn repeats(rows: [Text], speaker: Str?, height: Int) -> Bool {
@@ -89,12 +123,16 @@ pub fn paginate(rows: [Row], height: Height) -> List<Page> {
   // No page is empty or too long.
   claim every page in result { page.rows.size > 0 and lines_on(page) <= height }
 
+  // No page has rows from both sides of a break.
+  claim every page in result { has_no_break_inside(page.rows) }
+
   // No page ends on a heading or a name.
   claim every page in result { ends_well(page) }
 
-  // A footer only comes right after one at the script's end, or on a page where nothing else fits.
+  // A footer only comes right after one at the script's end, at a break, or on a page where nothing
+  // else fits.
   claim every i in 0..result.size - 1 {
-    if rows_end_on_label(result[i]) {
+    if rows_end_on_label(result[i]) and not result[i + 1].rows[0].starts_page {
       (every row in result[i].rows { is_heading_or_name(row) })
         and only_labels_fit(
           rows[rows_on(result[..i]).size..],
@@ -103,7 +141,8 @@ pub fn paginate(rows: [Row], height: Height) -> List<Page> {
     }
   }
 
-  // A direction is only parted from its speech on a page of headings, names and directions.
+  // A direction is only parted from its speech by a break, or on a page of headings, names and
+  // directions.
   claim every i, page in result {
     if parts_direction(rows, rows_on(result[..i]).size + page.rows.size) {
       every row in page.rows { is_lead_in(row) }
@@ -135,7 +174,7 @@ pub fn paginate(rows: [Row], height: Height) -> List<Page> {
 
     invariant if start < rows.size and pages.last() is some(last) {
       (last.footer == :more) == (rows[start].speaker is not none)
-        and if rows_end_on_label(last) {
+        and if rows_end_on_label(last) and not rows[start].starts_page {
           every row in last.rows { is_heading_or_name(row) }
         }
     }
@@ -151,9 +190,10 @@ pub fn paginate(rows: [Row], height: Height) -> List<Page> {
 
     invariant every i, page in pages {
       rows_on(pages[..i]).size <= rows.size
-        and if rows_end_on_label(page) and (i + 1 < pages.size or start < rows.size) {
-          only_labels_fit(rows[rows_on(pages[..i]).size..], height - page.repeated_name.size)
-        }
+        and if rows_end_on_label(page)
+            and ends_by_itself(rows, rows_on(pages[..i]).size + page.rows.size) {
+              only_labels_fit(rows[rows_on(pages[..i]).size..], height - page.repeated_name.size)
+            }
     }
 
     page = first_page(rows[start..], name, height, number: pages.size + 1)
@@ -189,7 +229,8 @@ fn first_page(rows: [Row], name: [Text], height: Height, number: Int) -> Page {
   claim 0 < result.rows.size <= rows.size and result.rows == rows[..result.rows.size]
   claim lines_on(result) <= height and result.footer == footer_at(rows, result.rows.size)
   claim result.repeated_name == name and result.number == number
-  claim if result.rows.size < rows.size and rows_end_on_label(result) {
+  claim has_no_break_inside(result.rows)
+  claim if ends_by_itself(rows, result.rows.size) and rows_end_on_label(result) {
     (every row in result.rows { is_heading_or_name(row) })
       and only_labels_fit(rows, height - result.repeated_name.size)
   }
@@ -208,7 +249,8 @@ fn best_end(rows: [Row], room: Int) -> Int {
   require rows.size > 0, room >= 2
   claim 0 < result <= rows.size
   claim lines_taken(rows[..result]) + footer_size(rows, result) <= room
-  claim if result < rows.size and is_label(rows[result - 1]) {
+  claim has_no_break_inside(rows[..result])
+  claim if ends_by_itself(rows, result) and is_label(rows[result - 1]) {
     (every i in 0..result { is_label(rows[i]) }) and only_labels_fit(rows, room)
   }
 
@@ -219,7 +261,8 @@ fn best_end(rows: [Row], room: Int) -> Int {
   var best = 1, lines = 1
   for at in 1..rows.size {
     invariant 0 < best <= at and lines == lines_taken(rows[..at]) and lines <= room
-    invariant if best < rows.size and is_label(rows[best - 1]) {
+    invariant has_no_break_inside(rows[..at])
+    invariant if ends_by_itself(rows, best) and is_label(rows[best - 1]) {
       every i in 0..if lines < room { at } else { best } { is_label(rows[i]) }
     }
 

@@ -275,6 +275,13 @@ fn typeset(lines: [Line], height: Height, is_numbered: Bool) -> List<Page> {
     layout.kept_scenes_say_the_same(result.flat_map(page => page.rows), lines, is_numbered, kept)
   }
 
+  // The words that are typed before a break never share a page with those after it.
+  claim every place in layout.breaks_in_lines(lines, is_numbered) {
+    pages.page_tops(result).has(place)
+  } by {
+    pages.breaks_are_page_tops(result)
+  }
+
   // Dialogue can be told by its column, if nothing else is known to start there.
   claim if (every line in lines { is_unbroken(line.text, line.speaker) })
       and every row in result.flat_map(page => page.rows) { not passes_for_dialogue(row) } {

@@ -37,6 +37,12 @@ spec fn with_text(lines: [TypedLine], count: Int) -> [Int] {
   range_list(0, count).filter(at => lines.get(at) is some(line) and not is_gap(line.shape))
 }
 
+// Whether there's a break above line `at`, with only blank lines between them.
+spec fn follows_break(lines: [TypedLine], at: Int) -> Bool {
+  above = lines.get(at - 1) else return false
+  above.shape == :page_break or (above.shape == :blank and follows_break(lines, at - 1))
+}
+
 pub fn parse(text: Str) -> List<Line> {
   spec as_typed = shapes.read_lines(text.lines())
   spec classified = classify(as_typed.map(line => line.shape))
@@ -45,6 +51,11 @@ pub fn parse(text: Str) -> List<Line> {
   claim result.size == with_text(as_typed, as_typed.size).size
   claim every i, at in with_text(as_typed, as_typed.size) {
     result[i].text == as_typed[at].text and result[i].kind == classified[at]
+  }
+
+  // The first line after a break starts a page, and no other is made to.
+  claim every i, at in with_text(as_typed, as_typed.size) {
+    result[i].starts_page == follows_break(as_typed, at)
   }
 
   claim every line in result { is_unbroken(line.text, line.speaker) }
@@ -74,6 +85,11 @@ pub fn parse(text: Str) -> List<Line> {
     invariant lines.size == with_text(typed, at).size
     invariant every i, from in with_text(typed, at) {
       lines[i].text == typed[from].text and lines[i].kind == kinds[from]
+    }
+
+    invariant starts_page == follows_break(typed, at)
+    invariant every i, from in with_text(typed, at) {
+      lines[i].starts_page == follows_break(typed, from)
     }
 
     if line.shape == :page_break { starts_page = true }

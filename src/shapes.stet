@@ -107,6 +107,11 @@ fn read_line(line: Str, opens_paragraph: Bool) -> TypedLine {
   // A line with something to see is never taken for a blank one.
   claim if result.shape == :blank { not shows(typed) }
 
+  // A break hides no text: all that shows of it is three or more equals signs.
+  claim if result.shape == :page_break {
+    typed.count("=") >= 3 and every char in typed.chars { char == '=' or not is_visible(char) }
+  }
+
   // Apart from its extensions, a line in capitals has only capitals. No such line is missed.
   claim if result.shape is :capitals | :plain {
     (result.shape == :capitals) == has_only_capitals(bare_name(typed))

@@ -1,4 +1,4 @@
-// Facts about what's spoken in just some of the scenes.
+// Facts about what's spoken in just some of the scenes, and about where the breaks are.
 part of layout
 
 spec fn spoken_in_scenes(all: [Word], kept: Set<Int>) -> [[u8]] {
@@ -51,4 +51,22 @@ pub proof fn kept_scenes_say_the_same(
 
   kept_rows_say(rows, kept)
   kept_lines_say(lines, is_numbered, kept)
+}
+
+pub proof fn only_the_first_breaks(rows: [Row], more: [Row]) {
+  require every i in 1..more.size { not more[i].starts_page }
+  claim breaks_in_rows(rows + more)
+    == if more.size > 0 and more[0].starts_page {
+      breaks_in_rows(rows) + [words_in_rows(rows).size]
+    } else {
+      breaks_in_rows(rows)
+    }
+
+  decreases more.size
+
+  if more.size > 0 {
+    front = more[..more.size - 1]
+    only_the_first_breaks(rows, front)
+    prove (rows + more)[..(rows + more).size - 1] == rows + front
+  }
 }
