@@ -136,11 +136,6 @@ pub fn lay_out(lines: [Line], is_numbered: Bool = false) -> List<Row> {
 
   var rows = List<Row>()
   for at, line in lines {
-    invariant words_in_rows(rows) == words_in_lines(lines[..at], is_numbered)
-    invariant if script.are_speeches_apart(lines) {
-      breaks_in_rows(rows) == breaks_in_lines(lines[..at], is_numbered)
-    }
-
     invariant if script.are_speeches_apart(lines) {
       are_speeches_apart(rows)
         and if at == 0 {

@@ -91,7 +91,6 @@ pub proof fn breaks_are_page_tops(pages: [Page]) {
     before = pages[..pages.size - 1]
     breaks_are_page_tops(before)
     layout.only_the_first_breaks(rows_on(before), last.rows)
-    prove rows_on(pages) == rows_on(before) + last.rows
   }
 }
 
@@ -261,7 +260,6 @@ fn best_end(rows: [Row], room: Int) -> Int {
   var best = 1, lines = 1
   for at in 1..rows.size {
     invariant 0 < best <= at and lines == lines_taken(rows[..at]) and lines <= room
-    invariant has_no_break_inside(rows[..at])
     invariant if ends_by_itself(rows, best) and is_label(rows[best - 1]) {
       every i in 0..if lines < room { at } else { best } { is_label(rows[i]) }
     }

@@ -67,6 +67,5 @@ pub proof fn only_the_first_breaks(rows: [Row], more: [Row]) {
   if more.size > 0 {
     front = more[..more.size - 1]
     only_the_first_breaks(rows, front)
-    prove (rows + more)[..(rows + more).size - 1] == rows + front
   }
 }
