@@ -10,6 +10,9 @@ import ./printing
 //
 // For an actor with several parts, repeat --sides. A shared cue, such as ANN & BOB, is one name.
 //
+// To start a new page, type a break: three or more = on a line of their own, as in ===. It isn't
+// printed, and page and scene numbers carry on.
+//
 // To force what a line is, begin it with a mark:
 //   .heading  !action  @speaker  ~dialogue  ^direction  >transition
 data Options {

@@ -30,3 +30,4 @@ expect_exit 0 "$PROGRAM" --help
 expect_text out usage
 expect_text out --numbered
 expect_text out '--sides NAME'
+expect_text out '==='
