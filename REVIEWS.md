@@ -26,3 +26,49 @@ Each of these does what README.md or NOTES.md says, but could hurt a writer, and
 
 ### What's called proved
 README.md said it was proved that a heading or a transition is one whatever the lines around it (rule 7). Only part of that is. In a scratch copy, I made `INT. BARN` stop being a heading directly below other text, and `stet prove` still passed. The program as it's committed keeps the rule.
+
+## 2027-01-07, a second look, where the review above didn't go
+**One small bug.** As above, ` / ` stands for a new line.
+
+### Bug: low curled quotes make one speaker two, and sides lose a scene
+German and Polish editors curl an opening quote to `„` or `‚`. Take this script, in which one cue wasn't curled:
+
+    INT. A
+
+    HANS "BUD" MEIER
+    Ja.
+
+    HANS „BUD“ MEIER
+    Hallo.
+
+    INT. B
+
+    HANS „BUD“ MEIER
+    Nein.
+
+- **Right answer:** scene 1 lists him once, and `--sides 'HANS "BUD" MEIER'` prints both scenes. NOTES.md says that the list has each speaker once per scene, whatever their curled quotes. With `“BUD”`, that's what happens.
+- **What the program did:** scene 1 lists him twice. The sides leave out scene 2 and `Nein.`, with exit code 0 and no warning. If all his cues are curled, the same command is refused with `speaks in no scene`.
+- `„BUD”` is kept apart from `"BUD"` too, and `‚BUD‘` from `'BUD'`.
+
+### What I tried
+- A break where a page ended anyway, now inside speeches and paragraphs too: 77,000 places in 12,000 scripts, one at a time and all at once. It never added a page. It changed the pages in 447, all at 12 lines or fewer.
+- The same scripts with a break and a second script below. The second's pages were always those that it has alone, apart from their numbers.
+- Six million transitions that end near column 60, with emoji, joiners and marks on both sides of a space, and every Unicode character in a transition and in a name. No crash.
+- About 30 ways to retype a name, and text from other tools: Fountain's marks, double spacing, form feeds, no-break spaces and UTF-16.
+- Names with commas, dashes, `=` and decomposed accents for `--sides`, repeated options, the largest `--lines`, odd file names, a slow named pipe, non-blocking input and output, and a terminal.
+- Runs of 400,000 headings, transitions or speakers, and 500,000 directions. Each takes under a second. The most memory was 400 MB, for ten million blank lines.
+
+### For the owner to decide
+These add to the nine above. None comes with a warning, and the worst is first.
+
+1. **More ways for sides to miss a scene.** Each of these is a second person, so the first one's sides leave out a scene that has only that cue:
+   - `ANN:`, `ANN V.O.`, `ANN [V.O.]`, `ANN (V.O.) *`, and Fountain's `ANN ^`, beside `ANN`.
+   - `DR.LEE` beside `DR. LEE`, and `GUARD#1` beside `GUARD #1`. NOTES.md says "whatever their spacing", but the tests keep `JO ANN` and `JOANN` apart on purpose, so it may mean only how many spaces there are.
+   - `@太郎（声）` beside `@太郎`, `@Νίκος` beside `ΝΙΚΟΣ`, and a name with a no-break hyphen or the apostrophe `ʼ` (U+02BC).
+   - `ANN (30)` beside `ANN`, where the number is her age.
+2. **A break in a speech can take its speaker away.** In `ANN / Hi. / === / Bye.`, the last line is action, with no `(MORE)`. In `ANN / (nods) / === / ~Yes.`, even the `~` doesn't help: her name is action, `Yes.` has no name, and the list says `(nobody speaks)`.
+3. **Some speakers aren't listed at all.** `007 / Bond.` and `#2 / Yes.` are action, since those names have no capital. A double-spaced script has no speakers, and nor does one whose lines end in CR CR LF.
+4. **Common transitions and sounds are listed as speakers,** if action follows with no blank line: `SMASH CUT:`, `FADE IN ON:`, `FADE OUT...`, `DISSOLVE TO` and `BANG!`. So are the headings `INT: BARN`, `INT-BARN` and `EST. CITY`.
+5. **Lettered parts are one person.** `GUARD (A)` and `GUARD (B)` are both `GUARD`, and `ANN (YOUNG)` and `ANN (OLD)` are both `ANN`.
+6. **Ordinary words can be cut in two.** A sentence that's pasted with no-break or em spaces is one long word, so it prints as `to happe / n, Robert.` The same goes for words joined by `—`.
+7. **Smaller things.** `ANN (CONT‘D)` gets a second `(CONT'D)`, though `ANN (CONT’D)` doesn't. `FADE IN:` above 30 bare headings gets a page to itself. UTF-16 with no byte order mark, and only ASCII letters, is accepted and printed with `�` between them.
