@@ -1139,3 +1139,106 @@ test "a script with nothing but breaks is empty" with scenarios {
     expect run_command("", input: "===\n\n====\n") == CommandResult {}
   })
 }
+
+test "sides have a scene whose cue lacks the space after a dot" with scenarios {
+  input = """
+    INT. WARD
+
+    DR. LEE
+    Breathe.
+
+    INT. HALL
+
+    ANN
+    Hello?
+
+    INT. LAB
+
+    DR.LEE
+    It's bad.
+
+    """
+  stdout = """
+
+                                                              1.
+
+    INT. WARD
+
+                          DR. LEE
+              Breathe.
+
+    INT. LAB
+
+                          DR.LEE
+              It's bad.
+    \u{c}
+    WHO SPEAKS IN EACH SCENE
+
+    1. INT. WARD
+         DR. LEE
+
+    3. INT. LAB
+         DR.LEE
+
+    """
+  with_tool(() => {
+    expect run_command("--sides 'DR. LEE'", input) == CommandResult { stdout }
+  })
+}
+
+test "spaces next to a dot or a # don't make another speaker, and others do" with scenarios {
+  input = """
+    INT. GATE
+
+    GUARD#1
+    Yes.
+
+    GUARD #1
+    Yes.
+
+    GUARD # 1 (V.O.)
+    Yes.
+
+    GUARD #2
+    Yes.
+
+    GUARD (#1)
+    Yes.
+
+    J. J.
+    Yes.
+
+    J.J.
+    Yes.
+
+    DR LEE
+    Yes.
+
+    DR. LEE
+    Yes.
+
+    JO ANN
+    Yes.
+
+    JOANN
+    Yes.
+
+    """
+  stdout = """
+    WHO SPEAKS IN EACH SCENE
+
+    1. INT. GATE
+         GUARD#1
+         GUARD #2
+         GUARD (#1)
+         J. J.
+         DR LEE
+         DR. LEE
+         JO ANN
+         JOANN
+
+    """
+  with_tool(() => {
+    expect run_command("--only speakers", input) == CommandResult { stdout }
+  })
+}
