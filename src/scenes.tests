@@ -157,3 +157,48 @@ test "a name from the list finds just the scenes that list it, however it's rety
     for number, names in casts { expect found.has(number) == names.has(name) }
   }
 }
+
+// Checks that both the list and the sides take two cues for one person, or else for two.
+fn check_cues(one: Str, other: Str, is_one_person: Bool) {
+  lines = script.parse(".A\n{one}\n1\n.B\n{other}\n2\n.C\n{one}\n3\n\n{other}\n4")
+  expect break_down(lines).scenes[2].speakers.join("|")
+    == if is_one_person { "{one}" } else { "{one}|{other}" }
+  expect spoken_in(lines, [one]).has(2) == is_one_person
+  expect spoken_in(lines, [other]).has(1) == is_one_person
+}
+
+table NamePart | text: Str | takes_any_spacing: Bool {
+  word         | "LEE"     | false
+  digit        | "1"       | false
+  comma        | ","       | false
+  hyphen       | "-"       | false
+  apostrophe   | "'"       | false
+  dot          | "."       | true
+  hash         | "#"       | true
+}
+
+table Gap   | text: Str           | is_space: Bool {
+  closed    | ""                  | false
+  invisible | "\u{200b}"          | false
+  single    | " "                 | true
+  no_break  | "\u{a0}"            | true
+  pasted    | " \u{2060}\u{2003}" | true
+}
+
+// Each part of a name, with the gap before it in each of two spellings.
+type Spellings = List<(Gap, Gap, NamePart)> where it.size <= 5
+
+test "a space makes another person just when it's next to neither a dot nor a #" (
+  parts: Spellings,
+) {
+  var one = "DR", other = "DR", last = NamePart.word, is_one_person = true
+  for (one_gap, other_gap, part) in parts {
+    one += one_gap.text + part.text
+    other += other_gap.text + part.text
+    is_free = last.takes_any_spacing or part.takes_any_spacing
+    if one_gap.is_space != other_gap.is_space and not is_free { is_one_person = false }
+    last = part
+  }
+
+  check_cues(one, other, is_one_person)
+}
