@@ -155,7 +155,9 @@ fn cue_key(cue: Str) -> Text {
 }
 
 // Names that differ only in case, in spacing or in how their quotes are curled have the same key.
+// Whether there's a space at all still counts, unless it's next to a dot or a #.
 fn person_key(name: Str) -> Text {
   straight = name.replace("‘", "'").replace("’", "'").replace("“", "\"").replace("”", "\"")
-  unicode.name_key(shapes.as_seen(straight))
+  key = unicode.name_key(shapes.as_seen(straight))
+  key.replace(" .", ".").replace(". ", ".").replace(" #", "#").replace("# ", "#")
 }
