@@ -1242,3 +1242,107 @@ test "spaces next to a dot or a # don't make another speaker, and others do" wit
     expect run_command("--only speakers", input) == CommandResult { stdout }
   })
 }
+
+test "sides have a scene whose cue has low quotes" with scenarios {
+  input = """
+    INT. A
+
+    HANS "BUD" MEIER
+    Ja.
+
+    HANS „BUD“ MEIER
+    Hallo.
+
+    INT. B
+
+    HANS „BUD“ MEIER
+    Nein.
+
+    """
+  stdout = """
+
+                                                              1.
+
+    INT. A
+
+                          HANS "BUD" MEIER
+              Ja.
+
+                          HANS „BUD“ MEIER
+              Hallo.
+
+    INT. B
+
+                          HANS „BUD“ MEIER
+              Nein.
+    \u{c}
+    WHO SPEAKS IN EACH SCENE
+
+    1. INT. A
+         HANS "BUD" MEIER
+
+    2. INT. B
+         HANS „BUD“ MEIER
+
+    """
+  with_tool(() => {
+    expect run_command("--sides 'HANS \"BUD\" MEIER'", input) == CommandResult { stdout }
+  })
+}
+
+test "quotes, apostrophes and hyphens of one group don't make another speaker" with scenarios {
+  input = """
+    INT. BAR
+
+    AL ‚RED‘
+    Yes.
+
+    AL 'RED'
+    Yes.
+
+    AL ‛RED’
+    Yes.
+
+    AL „RED”
+    Yes.
+
+    AL \u{201f}RED”
+    Yes.
+
+    AL "RED"
+    Yes.
+
+    O\u{2bc}NEIL
+    Yes.
+
+    O'NEIL
+    Yes.
+
+    ONEIL
+    Yes.
+
+    JO-ANN
+    Yes.
+
+    JO\u{2011}ANN
+    Yes.
+
+    JO\u{2010}ANN
+    Yes.
+
+    """
+  stdout = """
+    WHO SPEAKS IN EACH SCENE
+
+    1. INT. BAR
+         AL ‚RED‘
+         AL „RED”
+         O\u{2bc}NEIL
+         ONEIL
+         JO-ANN
+
+    """
+  with_tool(() => {
+    expect run_command("--only speakers", input) == CommandResult { stdout }
+  })
+}
