@@ -16,7 +16,7 @@ None.
 10. Each row in my sides has the same page number as in the whole script printed with the same other options.
 11. What I type after a break (`===`) is never on the same page as what I typed before it.
 12. A break never gives me an empty page or a skipped page number in the whole script.
-13. Retyping a name with other spacing round a dot or `#` never changes which scenes are in my sides.
+13. Retyping a name with other quotes or hyphens from the same group, or other spacing round a dot or `#`, never changes which scenes are in my sides.
 
 ## Other rules
 - Text is printed as it's typed: nothing is put in capitals, and each typed line starts a new row. Several blank lines count as one.
@@ -31,7 +31,7 @@ None.
 - Where it can, a page ends early so as not to part a direction from its dialogue, leave one row of a paragraph alone, or start the next page with a transition.
 - A repeated name that would take over half the page is cut short. One that already says `(CONT'D)` doesn't get another.
 - Transitions go on the right, apart from those that begin with the words `FADE IN`.
-- The list has each speaker once per scene, in order of first speech, whatever their case, their curled quotes, the kind or number of spaces between their words, or extensions other than numbers. A long name's later rows are indented. The list isn't a script page, so it has no page number of its own, and no page breaks.
+- The list has each speaker once per scene, in order of first speech, whatever their case, the kind or number of spaces between their words, or extensions other than numbers. A long name's later rows are indented. The list isn't a script page, so it has no page number of its own, and no page breaks.
 - A name keeps all of its numbers, in order, and they're compared as they're written, so `(1)`, `(01)` and `(#1)` are three people. Invisible characters in a number are left out.
 - Tabs and form feeds become spaces. Other control characters, apart from line breaks, become U+FFFD.
 - A screenplay with no text, or with nothing but breaks, prints nothing.

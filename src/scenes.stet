@@ -154,10 +154,10 @@ fn cue_key(cue: Str) -> Text {
   person_key(shapes.numbered_name(cue))
 }
 
-// Names that differ only in case, in spacing or in how their quotes are curled have the same key.
-// Whether there's a space at all still counts, unless it's next to a dot or a #.
+// Names that differ only in case, in spacing or in the style of their quotes and hyphens have the
+// same key. Whether there's a space at all still counts, unless it's next to a dot or a #.
 fn person_key(name: Str) -> Text {
-  straight = name.replace("‘", "'").replace("’", "'").replace("“", "\"").replace("”", "\"")
-  key = unicode.name_key(shapes.as_seen(straight))
+  // The case is folded first, since that turns ŉ into an apostrophe and an n.
+  key = shapes.with_plain_punctuation(unicode.name_key(shapes.as_seen(name)))
   key.replace(" .", ".").replace(". ", ".").replace(" #", "#").replace("# ", "#")
 }

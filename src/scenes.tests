@@ -216,3 +216,7 @@ test "two quotes or hyphens make one person just when they're of one group" {
     }
   }
 }
+
+test "an apostrophe that's part of a letter is like any other" {
+  expect spoken_in(script.parse("@\u{149} Man"), [each("'N MAN", "\u{2bc}N MAN")]).has(0)
+}

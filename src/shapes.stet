@@ -202,6 +202,24 @@ pub fn as_seen(text: Str) -> Text {
   unicode.words(shown).join(" ")
 }
 
+// Editors put each of these in place of the first of its group.
+const quotes: List<Char> = ['"', '“', '”', '„', '\u{201f}']
+const apostrophes: List<Char> = ['\'', '‘', '’', '‚', '‛', '\u{2bc}']
+const hyphens: List<Char> = ['-', '\u{2010}', '\u{2011}']
+
+// Returns `text` with its quotes, apostrophes and hyphens as they are on a keyboard.
+pub fn with_plain_punctuation(text: Str) -> Text {
+  var plain = ""
+  for char in text.chars { plain.push_char(plain_form(char)) }
+  plain
+}
+
+fn plain_form(char: Char) -> Char {
+  if quotes.has(char) { return '"' }
+  if apostrophes.has(char) { return '\'' }
+  if hyphens.has(char) { '-' } else { char }
+}
+
 fn opens_like_heading(text: Str) -> Bool {
   end = text.find_in(opener_ends) else return false
   heading_openers.has(text[..end])
