@@ -1346,3 +1346,79 @@ test "quotes, apostrophes and hyphens of one group don't make another speaker" w
     expect run_command("--only speakers", input) == CommandResult { stdout }
   })
 }
+
+test "a sentence with other kinds of space is cut after one of them" with scenarios {
+  input = """
+    ANN
+    I\u{a0}never\u{a0}wanted\u{a0}any\u{a0}of\u{a0}this\u{a0}to\u{a0}happen,\u{a0}Robert.
+
+    BOB
+    I\u{2003}never\u{2003}wanted\u{2003}any\u{2003}of\u{2003}this\u{2003}to\u{2003}happen,\u{2003}Robert.
+
+    ANN
+    Then you should have spoken to Mr.\u{a0}Lee.
+
+    """
+  stdout = """
+
+                                                              1.
+
+                          ANN
+              I\u{a0}never\u{a0}wanted\u{a0}any\u{a0}of\u{a0}this\u{a0}to\u{a0}
+              happen,\u{a0}Robert.
+
+                          BOB
+              I\u{2003}never\u{2003}wanted\u{2003}any\u{2003}of\u{2003}this\u{2003}to\u{2003}
+              happen,\u{2003}Robert.
+
+                          ANN
+              Then you should have spoken to
+              Mr.\u{a0}Lee.
+
+    """
+  with_tool(() => {
+    expect run_command("--only pages", input) == CommandResult { stdout }
+  })
+}
+
+test "a run that's too wide is cut after its last dash that serves" with scenarios {
+  input = """
+    ANN
+    Wait—listen—please—Robert—nobody—understands. Go.
+
+    BOB
+    My great-great-great-great-great-grandmother knew.
+
+    ANN
+    You were never quite so very well-known.
+
+    BOB
+    —Noooooooooooooooooooooooooooooooooooooooo!
+
+    """
+  stdout = """
+
+                                                              1.
+
+                          ANN
+              Wait—listen—please—Robert—nobody—
+              understands. Go.
+
+                          BOB
+              My
+              great-great-great-great-great-
+              grandmother knew.
+
+                          ANN
+              You were never quite so very
+              well-known.
+
+                          BOB
+              —Nooooooooooooooooooooooooooooooooo
+              ooooooo!
+
+    """
+  with_tool(() => {
+    expect run_command("--only pages", input) == CommandResult { stdout }
+  })
+}
