@@ -333,3 +333,25 @@ test "a heading that its number makes longer moves the page's break" {
   expect screenplay(text, 6, :pages, is_numbered: true).cut('\u{c}').1
     == "\n{"2.".pad_start(60)}\n\n1. {"X".repeat(57)}\n   XXX\n\nc\n"
 }
+
+type ShortWordSize = Int where 1 <= it <= 10
+
+table Joint      | text: Str {
+  hyphen         | "-"
+  en_dash        | "–"
+  em_dash        | "—"
+  no_break_space | "\u{a0}"
+  em_space       | "\u{2003}"
+}
+
+test "an ordinary word is never cut, whatever joins it to the next and wherever it's printed" (
+  joined: List<(ShortWordSize, Joint)>,
+  is_numbered: Bool,
+) {
+  // Each word runs from a Q to a Z, and the program prints neither letter by itself.
+  run = joined.first_items(30).map(((size, joint)) => "Q{"A".repeat(size)}Z{joint.text}").join("")
+  text = ".{run}QZ\n!{run}QZ\n@{run}QZ\n^{run}QZ\n~{run}QZ\n===\n~Yes.\n>{run}QZ"
+  for line in screenplay(text, 55, none, is_numbered).lines() {
+    expect line.count("Q") == line.count("Z") and unicode.display_width(line) <= 60
+  }
+}

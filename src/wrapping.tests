@@ -121,3 +121,62 @@ test "a word is cut as if all of it were measured, however long its graphemes" (
     rest = rest[size..]
   }
 }
+
+// What a run with no ordinary space is made of. A joint is a space or a dash that may end a row.
+type Role = letter_or_digit | joint | neither
+
+table Glyph        | text: Str   | columns: Int | role: Role {
+  letter           | "a"         | 1            | :letter_or_digit
+  accented         | "e\u{301}"  | 1            | :letter_or_digit
+  wide_letter      | "你"        | 2            | :letter_or_digit
+  digit            | "7"         | 1            | :letter_or_digit
+  arabic_digit     | "٣"         | 1            | :letter_or_digit
+  hyphen           | "-"         | 1            | :joint
+  en_dash          | "–"         | 1            | :joint
+  em_dash          | "—"         | 1            | :joint
+  accented_dash    | "—\u{301}"  | 1            | :joint
+  no_break_space   | "\u{a0}"    | 1            | :joint
+  em_space         | "\u{2003}"  | 1            | :joint
+  narrow_space     | "\u{202f}"  | 1            | :joint
+  wide_space       | "\u{3000}"  | 2            | :joint
+  no_break_hyphen  | "\u{2011}"  | 1            | :neither
+  zero_width_space | "\u{200b}"  | 0            | :neither
+  dot              | "."         | 1            | :neither
+  heart            | "❤\u{fe0f}" | 2            | :neither
+}
+
+fn spelled(run: [Glyph]) -> Text { run.map(glyph => glyph.text).join("") }
+
+// A slow model of how a run is cut, which tries each place where a row could end.
+fn cut_slowly(run: [Glyph], width: Int) -> List<Text> {
+  var margin = 0, last_joint: Int? = none
+  for at, glyph in run {
+    if run[..=at].sum(each => each.columns) > width { break }
+    margin = at + 1
+    if glyph.role == :joint and run[..at].any(each => each.role == :letter_or_digit) {
+      last_joint = at + 1
+    }
+  }
+
+  if margin == run.size { return [spelled(run)] }
+  end = last_joint else margin
+  [spelled(run[..end])] + cut_slowly(run[end..], width)
+}
+
+type GlyphCount = Int where 1 <= it <= 12
+type Stretches = List<(Glyph, GlyphCount)> where 1 <= it.size <= 20
+
+test "a run is cut after the last space or dash that serves, or else at the margin" (
+  stretches: Stretches,
+  width: Width,
+) {
+  run = stretches.flat_map(((glyph, count)) => List.filled(count, glyph))
+  pieces = cut_slowly(run, width)
+  expect wrap(spelled(run), width).map(row => "{row}") == pieces
+
+  // It starts on a new row, and a word follows its last piece if there's room.
+  if pieces.size == 1 { return }
+  last = pieces[pieces.size - 1]
+  gap = if unicode.display_width(last) + 3 <= width { " " } else { "\n" }
+  expect wrap("Oh {spelled(run)} no", width).join("\n") == "Oh\n{pieces.join("\n")}{gap}no"
+}
