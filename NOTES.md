@@ -17,6 +17,7 @@ None.
 11. What I type after a break (`===`) is never on the same page as what I typed before it.
 12. A break never gives me an empty page or a skipped page number in the whole script.
 13. Retyping a name with other quotes or hyphens from the same group, or other spacing round a dot or `#`, never changes which scenes are in my sides.
+14. A word is only cut between two letters if its row has no space or dash that serves as an end.
 
 ## Other rules
 - Text is printed as it's typed: nothing is put in capitals, and each typed line starts a new row. Several blank lines count as one.
@@ -27,7 +28,7 @@ None.
 - A mark that's alone or doubled is just text (`!`, `!!!`, `...and`), and so is the dot in `. . .`.
 - Where the dot in `.45 CUT TO:` isn't a mark, the line is a transition, even in a speech (rule 7).
 - Forced dialogue that doesn't follow a speech is printed with no name, and so gets no `(MORE)`.
-- A row may end at any ordinary space, but not at a no-break space. A word that's wider than its column is cut, with no hyphen.
+- In cutting a long run, a space of another kind is any that Unicode calls white space, so not a zero-width one, and the hyphens U+2010 and U+2011 aren't dashes. Letters and digits of any alphabet count, but not a heading's scene number. An accent on a space or a dash stays with it.
 - Where it can, a page ends early so as not to part a direction from its dialogue, leave one row of a paragraph alone, or start the next page with a transition.
 - A repeated name that would take over half the page is cut short. One that already says `(CONT'D)` doesn't get another.
 - Transitions go on the right, apart from those that begin with the words `FADE IN`.

@@ -38,7 +38,8 @@ spec fn fits(text: [u8], width: Int) -> Bool {
 
 spec fn is_text(bytes: [u8]) -> Bool { bytes.size <= 1 << 48 and is_utf8(bytes) }
 
-// Rows end between words. Only a word that's wider than the column is cut.
+// Rows end between words, which are the runs between ordinary spaces. Only a word that's wider than
+// the column is cut.
 pub fn wrap(text: Str, width: Int) -> List<Str> {
   require width >= 2  // The widest character has to fit.
 
@@ -128,13 +129,34 @@ fn cut(word: Str, width: Int) -> List<Str> {
   if unicode.display_width(word) <= width { return [word] }
   var pieces = List<Str>(), rest = word
   while not rest.is_empty() {
-    end = fitting_size(rest, width)
+    end = piece_size(rest, width)
     pieces.push(rest[..end])
     rest = rest[end..]
   }
 
   pieces
 }
+
+// Returns how many bytes of `word` go on the next row. If it doesn't all fit, the row ends after
+// its last joint, so long as a letter or a digit comes before that, and otherwise at the margin.
+fn piece_size(word: Str, width: Int) -> Int {
+  require width >= 2, word.size > 0
+  claim 0 < result <= word.size
+
+  margin = fitting_size(word, width)
+  if margin == word.size { return margin }
+  (through_joint, _) = unicode.split_suffix_where(word[..margin], char => not is_joint(char))
+  if not through_joint.chars.any(char => unicode.is_letter(char) or unicode.is_digit(char)) {
+    return margin
+  }
+
+  // An accent on the joint stays with it.
+  start = unicode.grapheme_start(word[..margin], through_joint.size - 1)
+  start + unicode.first_graphemes(word[start..margin], 1).size
+}
+
+// A joint holds ordinary words together in a run that has no ordinary space.
+fn is_joint(char: Char) -> Bool { char.is_space() or char is '-' | '–' | '—' }
 
 // Returns how many bytes of `text` fit in `width` columns, without parting a letter from its marks.
 pub fn fitting_size(text: Str, width: Int) -> Int {

@@ -29,7 +29,8 @@ format_quickly 'joined emoji'
 expect_checksum '3152724873 707313'
 
 # Long runs of whatever may be read again for each row or page: letters, words, spaces, extensions,
-# and each way to make one endless grapheme. Each is tried as every kind of line.
+# dashes, and each way to make one endless grapheme. Each is tried as every kind of line.
+em_dash='\342\200\224'
 accent='\314\201'
 vowel_sign='\340\244\203'
 jamo='\341\204\200'
@@ -38,7 +39,7 @@ skin_tone='\360\237\217\275'
 flag_letter='\360\237\207\246'
 { repeat a 1000000; echo; } > speech
 for unit in A 'A ' ' ' '(1)' '(A)' ')' "$accent" "$vowel_sign" "$jamo" "$conjunct" "$skin_tone" \
-  "$flag_letter" "$man$joiner"; do
+  "$flag_letter" "$man$joiner" A- "$em_dash"; do
   # The letters in front get a name cut short. Else one that takes no room is on every page in full.
   { repeat A 200; repeat "$unit" $((1000000 / $(printf "$unit" | wc -c))); echo '(V.O.)'; } > line
   for mark in . ! @ '~' '^' '>'; do
@@ -46,6 +47,11 @@ for unit in A 'A ' ' ' '(1)' '(A)' ')' "$accent" "$vowel_sign" "$jamo" "$conjunc
     format_quickly "$mark$unit" --lines 6
   done
 done
+
+# Rows that end early, at a dash, with much that takes no room on each side of it.
+{ repeat "a$(repeat "$accent" 5000)-$(repeat "$accent" 5000)$(repeat b 59)" 200; echo; } > in
+format_quickly 'dashes among accents'
+[ "$(tr -cd - < out | wc -c)" -eq 200 ]
 
 # A name that's repeated in full, over a speech of many lines.
 { printf A; repeat ' ' 2000000; echo B; yes 'a' | head -n 500000; } > in
