@@ -1422,3 +1422,78 @@ test "a run that's too wide is cut after its last dash that serves" with scenari
     expect run_command("--only pages", input) == CommandResult { stdout }
   })
 }
+
+test "a name with CONT'D among its extensions doesn't get another" with scenarios {
+  input = """
+    ANN (CONT'D, V.O.)
+    One.
+    Two.
+    Three.
+    Four.
+    Five.
+    Six.
+
+    """
+  stdout = """
+
+                                                              1.
+
+                          ANN (CONT'D, V.O.)
+              One.
+              Two.
+              Three.
+              Four.
+                          (MORE)
+    \u{c}
+                                                              2.
+
+                          ANN (CONT'D, V.O.)
+              Five.
+              Six.
+
+    """
+  with_tool(() => {
+    expect run_command("--lines 6 --only pages", input) == CommandResult { stdout }
+  })
+}
+
+test "nor does one whose CONT'D is in small letters, with another apostrophe" with scenarios {
+  input = """
+    ANN (cont‘d)
+    One.
+    ===
+    ~Two.
+
+    BOB (V.O.)
+    Three.
+    ===
+    ~Four.
+
+    """
+  stdout = """
+
+                                                              1.
+
+                          ANN (cont‘d)
+              One.
+                          (MORE)
+    \u{c}
+                                                              2.
+
+                          ANN (cont‘d)
+              Two.
+
+                          BOB (V.O.)
+              Three.
+                          (MORE)
+    \u{c}
+                                                              3.
+
+                          BOB (V.O.) (CONT'D)
+              Four.
+
+    """
+  with_tool(() => {
+    expect run_command("--only pages", input) == CommandResult { stdout }
+  })
+}

@@ -131,3 +131,9 @@ test "a break where a page would have ended anyway adds no page" (
     top += page.rows.size
   }
 }
+
+test "a name that's cut short says CONT'D once" {
+  long = "A".repeat(200)
+  expect repeated_name("ANN (CONT'D) ({long})", 6) == ["ANN (CONT'D) ({long[..12]}..."]
+  expect repeated_name("{long} (CONT'D)", 6) == ["{long[..26]}... (CONT'D)"]
+}
