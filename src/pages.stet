@@ -98,17 +98,26 @@ pub proof fn breaks_are_page_tops(pages: [Page]) {
 pub spec fn repeats(rows: [Text], speaker: Str?, height: Int) -> Bool {
   opaque
   name = speaker else return rows.is_empty()
-  says_so = name.upper_ascii().replace("’", "'").contains("CONT'D)")
-  in_full = words_in_column(if says_so { name.bytes } else { name.bytes + " (CONT'D)" }, 38)
+  in_full = words_in_column(name.bytes + mark_after(name), 38)
   if not name.has('\n') and any row in rows { row.has('\n') } { return false }
   rows.flat_map(row => words(row)) == in_full
     or (in_full.size > height / 2 and rows.size == 1 and is_cut_short(rows[0], name))
 }
 
 spec fn is_cut_short(row: [u8], name: [u8]) -> Bool {
-  ending = "... (CONT'D)".bytes
-  kept = row.size - ending.size
-  0 < kept <= name.size and row == name[..kept] + ending
+  any kept in 1..=name.size { row == name[..kept] + "..." + mark_after(name[..kept]) }
+}
+
+// What's shown of a name gets a (CONT'D) just when it has none of its own.
+spec fn mark_after(shown: [u8]) -> [u8] {
+  capitals = shown.upper_ascii()
+  has_one = capitals.contains("CONT'D")
+    or capitals.contains("CONT‘D")
+    or capitals.contains("CONT’D")
+    or capitals.contains("CONT‚D")
+    or capitals.contains("CONT‛D")
+    or capitals.contains("CONT\u{2bc}D")
+  if has_one { [] } else { " (CONT'D)" }
 }
 
 pub fn paginate(rows: [Row], height: Height) -> List<Page> {

@@ -137,3 +137,35 @@ test "a name that's cut short says CONT'D once" {
   expect repeated_name("ANN (CONT'D) ({long})", 6) == ["ANN (CONT'D) ({long[..12]}..."]
   expect repeated_name("{long} (CONT'D)", 6) == ["{long[..26]}... (CONT'D)"]
 }
+
+table NamePart  | text: Str                           | is_contd: Bool {
+  space         | " "                                 | false
+  open          | " ("                                | false
+  close         | ")"                                 | false
+  voice_over    | ", V.O."                            | false
+  long          | " OF THE HOUSE ACROSS THE OLD ROAD" | false
+  no_apostrophe | "CONTD"                             | false
+  backtick      | "CONT`D"                            | false
+  straight      | "CONT'D"                            | true
+  opening       | "cont‘d"                            | true
+  closing       | "Cont’d"                            | true
+  low           | "CONT‚d"                            | true
+  reversed      | "cONT‛D"                            | true
+  modifier      | "CONT\u{2bc}D"                      | true
+}
+
+type NameParts = List<NamePart> where it.size <= 8
+
+test "a repeated name says CONT'D, and only gets one if it shows none" (
+  parts: NameParts,
+  height: ShortHeight,
+) {
+  name = "ANN " + parts.map(part => part.text).join("")
+  shown = repeated_name(name, height).join("").replace(" ", "")
+
+  // What's added comes after the whole name, or after the last dot if it's cut short.
+  typed = name.replace(" ", "")
+  own = if shown.starts_with(typed) { typed } else { shown.cut_last('.').0 + "." }
+  has_own = NamePart.all.any(part => part.is_contd and own.contains(part.text))
+  expect shown == own + if has_own { "" } else { "(CONT'D)" }
+}
