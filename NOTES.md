@@ -30,7 +30,8 @@ None.
 - Forced dialogue that doesn't follow a speech is printed with no name, and so gets no `(MORE)`.
 - In cutting a long run, a space of another kind is any that Unicode calls white space, so not a zero-width one, and the hyphens U+2010 and U+2011 aren't dashes. Letters and digits of any alphabet count, but not a heading's scene number. An accent on a space or a dash stays with it.
 - Where it can, a page ends early so as not to part a direction from its dialogue, leave one row of a paragraph alone, or start the next page with a transition.
-- A repeated name that would take over half the page is cut short. One that already says `(CONT'D)` doesn't get another.
+- A repeated name that has `CONT'D` anywhere in it, in any case and with any of README.md's apostrophes, doesn't get another.
+- A repeated name that would take over half the page is cut short, to 26 columns and `...`. It then gets `(CONT'D)` unless the part that's kept has one.
 - Transitions go on the right, apart from those that begin with the words `FADE IN`.
 - The list has each speaker once per scene, in order of first speech, whatever their case, the kind or number of spaces between their words, or extensions other than numbers. A long name's later rows are indented. The list isn't a script page, so it has no page number of its own, and no page breaks.
 - A name keeps all of its numbers, in order, and they're compared as they're written, so `(1)`, `(01)` and `(#1)` are three people. Invisible characters in a number are left out.

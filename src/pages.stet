@@ -1,5 +1,6 @@
 // Divides rows into pages, and continues the speeches that run over.
 import ./layout { Row }
+import ./shapes
 import ./wrapping { words, words_in_column }
 
 // How many lines of script a page holds. The smallest has room for a heading, a blank line, a name,
@@ -330,17 +331,24 @@ fn repeated_name(speaker: Str?, height: Height) -> List<Text> {
 
   name = speaker else return []
   width = layout.column(:speaker).width
-  is_marked = name.upper_ascii().replace("’", "'").contains("CONT'D)")
-  text = name + if is_marked { "" } else { contd }
+  text = name + missing_contd(name)
   rows = wrapping.wrap(text, width)
 
   // An absurdly long name is cut short, or it would leave no room for the speech.
   if rows.size > height / 2 {
-    ending = "..." + contd
-    return [name[..wrapping.fitting_size(name, width - ending.size)] + ending]
+    kept = name[..wrapping.fitting_size(name, width - "...".size - contd.size)]
+    return [kept + "..." + missing_contd(kept)]
   }
 
   rows.map(row => "{row}")
+}
+
+fn missing_contd(name: Str) -> Str {
+  claim result == mark_after(name)
+
+  capitals = name.upper_ascii()
+  has_one = shapes.apostrophes.any(apostrophe => capitals.contains("CONT{apostrophe}D"))
+  if has_one { "" } else { contd }
 }
 
 spec fn holds(page: Page, scene: Int) -> Bool { page.rows.any(row => row.scene == scene) }

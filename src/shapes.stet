@@ -204,7 +204,7 @@ pub fn as_seen(text: Str) -> Text {
 
 // Editors put each of these in place of the first of its group.
 const quotes: List<Char> = ['"', '“', '”', '„', '\u{201f}']
-const apostrophes: List<Char> = ['\'', '‘', '’', '‚', '‛', '\u{2bc}']
+pub const apostrophes: List<Char> = ['\'', '‘', '’', '‚', '‛', '\u{2bc}']
 const hyphens: List<Char> = ['-', '\u{2010}', '\u{2011}']
 
 // Returns `text` with its quotes, apostrophes and hyphens as they are on a keyboard.
