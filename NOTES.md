@@ -1,7 +1,7 @@
 # Notes
 
 ## Open questions
-None.
+- Does rule 14 cover a repeated name that's cut short with `...`? I took it not to, since that isn't a run being cut into rows, and the name is printed whole above its speech. So it may still stop inside a word.
 
 ## Rules that must always hold
 1. Every word that my characters speak is printed once, in the order I typed it. In sides, that's every word of the scenes that are kept.
@@ -11,12 +11,12 @@ None.
 5. When a speech runs over, the page says `(MORE)`, and the next one repeats the speaker's name.
 6. Nothing runs off the bottom or the side of a page, in numbered pages and in sides too.
 7. An unmarked line that's a heading or a transition in one place is one in every place.
-8. Speakers with different numbers are never listed as one person.
+8. Speakers with different numbers, as README.md defines them, are never listed as one person.
 9. My sides have every row of every scene that I speak in, once, in order, and no row of any other scene.
 10. Each row in my sides has the same page number as in the whole script printed with the same other options.
 11. What I type after a break (`===`) is never on the same page as what I typed before it.
 12. A break never gives me an empty page or a skipped page number in the whole script.
-13. Retyping a name with other quotes or hyphens from the same group, or other spacing round a dot or `#`, never changes which scenes are in my sides.
+13. Retyping a name with other quotes or hyphens from the same group, or other spacing round a dot or `#`, never changes which scenes are in my sides. But spacing still decides which parentheses are numbers, so `GUARD (# 1)` is `GUARD`, and what a line is, so an unmarked `INT #1` is a heading (rule 7).
 14. A word is only cut between two letters if its row has no space or dash that serves as an end.
 
 ## Other rules

@@ -220,3 +220,18 @@ test "two quotes or hyphens make one person just when they're of one group" {
 test "an apostrophe that's part of a letter is like any other" {
   expect spoken_in(script.parse("@\u{149} Man"), [each("'N MAN", "\u{2bc}N MAN")]).has(0)
 }
+
+test "the limits that README.md gives on who's who, and the ways round them" {
+  (typed, listed) = each(
+    ("GUARD (1, V.O.)\n1\n\nGUARD (NO. 1)\n2\n\nGUARD (A)\n3\n\nGUARD (# 1)\n4", "GUARD"),
+    ("GUARD (1) (V.O.)\n1\n\nGUARD (2)\n2\n\nGUARD A\n3", "GUARD (1)|GUARD (2)|GUARD A"),
+    ("ANN\n1\n\nANN:\n2\n\nANN V.O.\n3\n\nANN (30)\n4", "ANN|ANN:|ANN V.O.|ANN (30)"),
+    ("ANN\n1\n\nANN (V.O.)\n2\n\nANN (age 30)\n3", "ANN"),
+    ("@Νίκος\n1\n\nΝΙΚΟΣ\n2", "Νίκος|ΝΙΚΟΣ"),
+    ("007\n1\n\nANN\n\n~2\n\nBOB\n===\n~3", ""),
+    ("@007\n1\n\n@ANN\n\n~2\n\n@BOB\n===\n~3", "007|ANN|BOB"),
+    ("SMASH CUT:\nRain.", "SMASH CUT:"),
+    (">SMASH CUT:\nRain.", ""),
+  )
+  expect break_down(script.parse(typed)).opening.join("|") == listed
+}
