@@ -1,6 +1,8 @@
 // These tests run the real main on a simulated machine.
 import server/scenarios { CommandResult, run_command, start_command }
 
+with scenarios
+
 const barn = """
   INT. BARN - DAY
 
@@ -10,6 +12,8 @@ const barn = """
 
   Bob shrugs.
   """
+
+const barn_file: [(Str, [u8])] = [("barn.txt", barn)]
 
 const barn_pages = """
 
@@ -41,29 +45,35 @@ const barn_speakers = """
 
   """
 
-fn with_tool(scene: fn()) {
-  scenarios.run(main, autostart: false, files: [("barn.txt", barn)], scene)
-}
-
-test "prints pages from a file or from standard input" with scenarios {
-  with_tool(() => {
-    expect run_command("--only pages --lines 7 barn.txt") == CommandResult { stdout: barn_pages }
-    expect run_command("--only pages --lines 7", input: barn)
-      == CommandResult { stdout: barn_pages }
-    expect run_command("--only pages --lines 7 -", input: barn)
-      == CommandResult { stdout: barn_pages }
+// Runs the command once, on a new machine that has just `files`.
+fn run(arguments: Str, input: Str = "", files: [(Str, [u8])] = []) -> CommandResult {
+  var outcome: CommandResult? = none
+  scenarios.run(main, autostart: false, files: files, () => {
+    outcome = run_command(arguments, input)
   })
+
+  outcome else panic("the command wasn't run")
 }
 
-test "the list of speakers follows the pages on a new sheet, or comes alone" with scenarios {
-  with_tool(() => {
-    expect run_command("--lines 7 barn.txt")
-      == CommandResult { stdout: barn_pages + "\u{c}\n" + barn_speakers }
-    expect run_command("--only speakers barn.txt") == CommandResult { stdout: barn_speakers }
-  })
+// Returns what the command prints. It has to succeed, with nothing on standard error.
+fn printed(arguments: Str, input: Str = "", files: [(Str, [u8])] = []) -> Text {
+  outcome = run(arguments, input, files)
+  expect (outcome.exit_code, outcome.stderr) == (0, "")
+  outcome.stdout
 }
 
-test "the list shows silent scenes, and voices before the first scene" with scenarios {
+test "prints pages from a file or from standard input" {
+  expect printed("--only pages --lines 7 barn.txt", files: barn_file) == barn_pages
+  expect printed("--only pages --lines 7", barn) == barn_pages
+  expect printed("--only pages --lines 7 -", barn) == barn_pages
+}
+
+test "the list of speakers follows the pages on a new sheet, or comes alone" {
+  expect printed("--lines 7 barn.txt", files: barn_file) == barn_pages + "\u{c}\n" + barn_speakers
+  expect printed("--only speakers barn.txt", files: barn_file) == barn_speakers
+}
+
+test "the list shows silent scenes, and voices before the first scene" {
   expected = """
     WHO SPEAKS IN EACH SCENE
 
@@ -74,44 +84,34 @@ test "the list shows silent scenes, and voices before the first scene" with scen
          (nobody speaks)
 
     """
-  with_tool(() => {
-    expect run_command("--only speakers", input: "ANN (V.O.)\nListen.\n\nEXT. ROAD")
-      == CommandResult { stdout: expected }
-  })
+  expect printed("--only speakers", "ANN (V.O.)\nListen.\n\nEXT. ROAD") == expected
 }
 
-test "an empty screenplay prints nothing" with scenarios {
-  with_tool(() => { expect run_command("", input: "\n \n") == CommandResult {} })
+test "an empty screenplay prints nothing" { expect printed("", "\n \n") == "" }
+
+test "a missing file or a page that's too short is refused" {
+  expect run("x")
+    == CommandResult { exit_code: 2, stderr: "screenplay: \"x\": no such file or folder\n" }
+  expect run("--lines 5 barn.txt", files: barn_file).exit_code == 2
 }
 
-test "a missing file or a page that's too short is refused" with scenarios {
-  with_tool(() => {
-    expect run_command("x")
-      == CommandResult { exit_code: 2, stderr: "screenplay: \"x\": no such file or folder\n" }
-    expect run_command("--lines 5 barn.txt").exit_code == 2
-  })
+test "a file that isn't UTF-8 is refused" {
+  latin1: List<u8> = ['A', '\n', 0xe9]
+  expect run("latin1.txt", files: [("latin1.txt", latin1)]) == CommandResult {
+    exit_code: 1,
+    stderr: "screenplay: line 2 isn't UTF-8. Save the file as UTF-8 text.\n",
+  }
 }
 
-test "a file that isn't UTF-8 is refused" with scenarios {
-  with_tool(() => {
-    latin1: List<u8> = ['A', '\n', 0xe9]
-    scenarios.write_file("latin1.txt", latin1)
-    expect run_command("latin1.txt") == CommandResult {
-      exit_code: 1,
-      stderr: "screenplay: line 2 isn't UTF-8. Save the file as UTF-8 text.\n",
-    }
-  })
-}
-
-test "a reader that goes away ends the tool with 141" with scenarios {
-  with_tool(() => {
+test "a reader that goes away ends the tool with 141" {
+  scenarios.run(main, autostart: false, files: barn_file, () => {
     process = start_command("barn.txt")
     process.close_output()
     expect process.wait_for_exit(1m) == 141
   })
 }
 
-test "a heading right below capitals opens a scene" with scenarios {
+test "a heading right below capitals opens a scene" {
   input = """
     ACT ONE
     INT. BARN - DAY
@@ -120,7 +120,7 @@ test "a heading right below capitals opens a scene" with scenarios {
     Hello.
 
     """
-  stdout = """
+  expected = """
 
                                                               1.
 
@@ -137,10 +137,10 @@ test "a heading right below capitals opens a scene" with scenarios {
          ANN
 
     """
-  with_tool(() => { expect run_command("", input) == CommandResult { stdout } })
+  expect printed("", input) == expected
 }
 
-test "headings and transitions need no blank line above them" with scenarios {
+test "headings and transitions need no blank line above them" {
   input = """
     BLACK SCREEN
     FADE IN:
@@ -157,7 +157,7 @@ test "headings and transitions need no blank line above them" with scenarios {
     A rake falls.
 
     """
-  stdout = """
+  expected = """
 
                                                               1.
 
@@ -193,10 +193,10 @@ test "headings and transitions need no blank line above them" with scenarios {
          (nobody speaks)
 
     """
-  with_tool(() => { expect run_command("", input) == CommandResult { stdout } })
+  expect printed("", input) == expected
 }
 
-test "a line that looks like a heading or a transition is spoken if it's marked" with scenarios {
+test "a line that looks like a heading or a transition is spoken if it's marked" {
   input = """
     INT. OFFICE - DAY
 
@@ -214,7 +214,7 @@ test "a line that looks like a heading or a transition is spoken if it's marked"
     Wind.
 
     """
-  stdout = """
+  expected = """
 
                                                               1.
 
@@ -243,10 +243,10 @@ test "a line that looks like a heading or a transition is spoken if it's marked"
          (nobody speaks)
 
     """
-  with_tool(() => { expect run_command("", input) == CommandResult { stdout } })
+  expect printed("", input) == expected
 }
 
-test "a speech that a heading ends isn't continued on the next page" with scenarios {
+test "a speech that a heading ends isn't continued on the next page" {
   input = """
     ANN
     One.
@@ -257,7 +257,7 @@ test "a speech that a heading ends isn't continued on the next page" with scenar
     A cow.
 
     """
-  stdout = """
+  expected = """
 
                                                               1.
 
@@ -274,12 +274,10 @@ test "a speech that a heading ends isn't continued on the next page" with scenar
     A cow.
 
     """
-  with_tool(() => {
-    expect run_command("--lines 6 --only pages", input) == CommandResult { stdout }
-  })
+  expect printed("--lines 6 --only pages", input) == expected
 }
 
-test "a dot forces a heading that begins with a digit" with scenarios {
+test "a dot forces a heading that begins with a digit" {
   input = """
     .221B BAKER STREET
 
@@ -299,7 +297,7 @@ test "a dot forces a heading that begins with a digit" with scenarios {
     Anyone home?
 
     """
-  stdout = """
+  expected = """
 
                                                               1.
 
@@ -333,10 +331,10 @@ test "a dot forces a heading that begins with a digit" with scenarios {
          BOB
 
     """
-  with_tool(() => { expect run_command("", input) == CommandResult { stdout } })
+  expect printed("", input) == expected
 }
 
-test "a number in parentheses is part of a name in the list" with scenarios {
+test "a number in parentheses is part of a name in the list" {
   input = """
     EXT. GATE - NIGHT
 
@@ -359,7 +357,7 @@ test "a number in parentheses is part of a name in the list" with scenarios {
     All clear.
 
     """
-  stdout = """
+  expected = """
     WHO SPEAKS IN EACH SCENE
 
     1. EXT. GATE - NIGHT
@@ -369,12 +367,10 @@ test "a number in parentheses is part of a name in the list" with scenarios {
          COP (#3)
 
     """
-  with_tool(() => {
-    expect run_command("--only speakers", input) == CommandResult { stdout }
-  })
+  expect printed("--only speakers", input) == expected
 }
 
-test "--numbered numbers the headings, and gives each entry its page" with scenarios {
+test "--numbered numbers the headings, and gives each entry its page" {
   input = """
     NARRATOR (V.O.)
     It began with a cow.
@@ -394,7 +390,7 @@ test "--numbered numbers the headings, and gives each entry its page" with scena
     Anyone home?
 
     """
-  stdout = """
+  expected = """
 
                                                               1.
 
@@ -436,9 +432,7 @@ test "--numbered numbers the headings, and gives each entry its page" with scena
          BOB
 
     """
-  with_tool(() => {
-    expect run_command("--numbered", input) == CommandResult { stdout }
-  })
+  expect printed("--numbered", input) == expected
 }
 
 const farm = """
@@ -485,8 +479,8 @@ const farm = """
 
   """
 
-test "a scene that runs over has its first and last pages in the list" with scenarios {
-  stdout = """
+test "a scene that runs over has its first and last pages in the list" {
+  expected = """
 
                                                               1.
 
@@ -554,13 +548,11 @@ test "a scene that runs over has its first and last pages in the list" with scen
          BOB
 
     """
-  with_tool(() => {
-    expect run_command("--numbered --lines 16", input: farm) == CommandResult { stdout }
-  })
+  expect printed("--numbered --lines 16", farm) == expected
 }
 
-test "--sides prints just an actor's scenes, on the whole script's pages" with scenarios {
-  stdout = """
+test "--sides prints just an actor's scenes, on the whole script's pages" {
+  expected = """
 
                                                               1.
 
@@ -596,13 +588,11 @@ test "--sides prints just an actor's scenes, on the whole script's pages" with s
          BOB
 
     """
-  with_tool(() => {
-    expect run_command("--sides ann --lines 16", input: farm) == CommandResult { stdout }
-  })
+  expect printed("--sides ann --lines 16", farm) == expected
 }
 
-test "a speech in sides is continued, and another scene's isn't" with scenarios {
-  stdout = """
+test "a speech in sides is continued, and another scene's isn't" {
+  expected = """
 
                                                               1.
 
@@ -634,10 +624,7 @@ test "a speech in sides is continued, and another scene's isn't" with scenarios 
               Go to sleep.
 
     """
-  with_tool(() => {
-    expect run_command("--sides ANN --lines 19 --only pages", input: farm)
-      == CommandResult { stdout }
-  })
+  expect printed("--sides ANN --lines 19 --only pages", farm) == expected
 }
 
 const castle = """
@@ -676,8 +663,8 @@ const castle = """
 
   """
 
-test "--sides may be repeated, and matches names as the list does" with scenarios {
-  stdout = """
+test "--sides may be repeated, and matches names as the list does" {
+  expected = """
 
                                                               1.
 
@@ -715,13 +702,10 @@ test "--sides may be repeated, and matches names as the list does" with scenario
          Cook
 
     """
-  with_tool(() => {
-    expect run_command("--numbered --sides cook --sides 'Guard(1) (O.S.)'", input: castle)
-      == CommandResult { stdout }
-  })
+  expect printed("--numbered --sides cook --sides 'Guard(1) (O.S.)'", castle) == expected
 }
 
-test "the list in sides keeps the whole list's numbers, indent and pages" with scenarios {
+test "the list in sides keeps the whole list's numbers, indent and pages" {
   input = """
     INT. ROOM A
 
@@ -770,7 +754,7 @@ test "the list in sides keeps the whole list's numbers, indent and pages" with s
 
 
     """
-  stdout = """
+  expected = """
     WHO SPEAKS IN EACH SCENE
 
      2. INT. ROOM B
@@ -783,13 +767,10 @@ test "the list in sides keeps the whole list's numbers, indent and pages" with s
           BOB
 
     """
-  with_tool(() => {
-    expect run_command("--numbered --sides ANN --lines 12 --only speakers", input)
-      == CommandResult { stdout }
-  })
+  expect printed("--numbered --sides ANN --lines 12 --only speakers", input) == expected
 }
 
-test "a page in sides that's left ending on a name says (END OF SCENE)" with scenarios {
+test "a page in sides that's left ending on a name says (END OF SCENE)" {
   input = """
     BLACK SCREEN
 
@@ -810,7 +791,7 @@ test "a page in sides that's left ending on a name says (END OF SCENE)" with sce
     EXT. YARD - DAY
 
     """
-  stdout = """
+  expected = """
 
                                                               1.
 
@@ -830,21 +811,16 @@ test "a page in sides that's left ending on a name says (END OF SCENE)" with sce
               Up here.
 
     """
-  with_tool(() => {
-    expect run_command("--sides ANN --lines 14 --only pages", input) == CommandResult { stdout }
-  })
+  expect printed("--sides ANN --lines 14 --only pages", input) == expected
 }
 
-test "a name that speaks nowhere is refused, and nothing is printed" with scenarios {
-  with_tool(() => {
-    expect run_command("--sides COOK --sides BUTLER", input: castle)
-      == CommandResult { exit_code: 2, stderr: "screenplay: BUTLER speaks in no scene\n" }
-    expect run_command("--only speakers --sides 'René \"Red\"' --sides ann", input: "")
-      == CommandResult {
-        exit_code: 2,
-        stderr: "screenplay: René \"Red\" speaks in no scene\nscreenplay: ann speaks in no scene\n",
-      }
-  })
+test "a name that speaks nowhere is refused, and nothing is printed" {
+  expect run("--sides COOK --sides BUTLER", castle)
+    == CommandResult { exit_code: 2, stderr: "screenplay: BUTLER speaks in no scene\n" }
+  expect run("--only speakers --sides 'René \"Red\"' --sides ann", "") == CommandResult {
+    exit_code: 2,
+    stderr: "screenplay: René \"Red\" speaks in no scene\nscreenplay: ann speaks in no scene\n",
+  }
 }
 
 const acts = """
@@ -873,8 +849,8 @@ const acts = """
 
   """
 
-test "a break starts a new page, and the numbers go on" with scenarios {
-  stdout = """
+test "a break starts a new page, and the numbers go on" {
+  expected = """
 
                                                               1.
 
@@ -913,14 +889,12 @@ test "a break starts a new page, and the numbers go on" with scenarios {
          ANN
 
     """
-  with_tool(() => {
-    expect run_command("", input: acts) == CommandResult { stdout }
-  })
+  expect printed("", acts) == expected
 }
 
-test "breaks at either end do nothing, and several count as one" with scenarios {
+test "breaks at either end do nothing, and several count as one" {
   input = "===\n\nThe barn burns.\n\n===\n\n  ======  \n===\n\nAshes.\n\n===\n"
-  stdout = """
+  expected = """
 
                                                               1.
 
@@ -931,12 +905,10 @@ test "breaks at either end do nothing, and several count as one" with scenarios 
     Ashes.
 
     """
-  with_tool(() => {
-    expect run_command("--only pages", input) == CommandResult { stdout }
-  })
+  expect printed("--only pages", input) == expected
 }
 
-test "a break needs no blank lines around it" with scenarios {
+test "a break needs no blank lines around it" {
   input = """
     INT. BARN - DAY
 
@@ -953,7 +925,7 @@ test "a break needs no blank lines around it" with scenarios {
     Nettles.
 
     """
-  stdout = """
+  expected = """
 
                                                               1.
 
@@ -985,10 +957,10 @@ test "a break needs no blank lines around it" with scenarios {
          (nobody speaks)
 
     """
-  with_tool(() => { expect run_command("", input) == CommandResult { stdout } })
+  expect printed("", input) == expected
 }
 
-test "what only looks like a break, or is marked, is printed" with scenarios {
+test "what only looks like a break, or is marked, is printed" {
   input = """
     The sign reads:
     ==
@@ -1002,7 +974,7 @@ test "what only looks like a break, or is marked, is printed" with scenarios {
     and nothing else.
 
     """
-  stdout = """
+  expected = """
 
                                                               1.
 
@@ -1018,14 +990,12 @@ test "what only looks like a break, or is marked, is printed" with scenarios {
               and nothing else.
 
     """
-  with_tool(() => {
-    expect run_command("--only pages", input) == CommandResult { stdout }
-  })
+  expect printed("--only pages", input) == expected
 }
 
-test "a break where the page would end anyway adds no page" with scenarios {
+test "a break where the page would end anyway adds no page" {
   input = "One.\n\nTwo.\n\nThree.\nFour.\n\n===\n\nFive.\n\nSix.\n\nSeven.\n\nEight.\n\n===\n\nFADE IN:\n\nNine.\n"
-  stdout = """
+  expected = """
 
                                                               1.
 
@@ -1055,13 +1025,11 @@ test "a break where the page would end anyway adds no page" with scenarios {
     Nine.
 
     """
-  with_tool(() => {
-    expect run_command("--lines 6 --only pages", input) == CommandResult { stdout }
-  })
+  expect printed("--lines 6 --only pages", input) == expected
 }
 
-test "sides have the page numbers of the script with its breaks" with scenarios {
-  stdout = """
+test "sides have the page numbers of the script with its breaks" {
+  expected = """
 
                                                               1.
 
@@ -1090,12 +1058,10 @@ test "sides have the page numbers of the script with its breaks" with scenarios 
          ANN
 
     """
-  with_tool(() => {
-    expect run_command("--numbered --sides ann", input: acts) == CommandResult { stdout }
-  })
+  expect printed("--numbered --sides ann", acts) == expected
 }
 
-test "a scene goes on over a break" with scenarios {
+test "a scene goes on over a break" {
   input = """
     INT. BARN - DAY
 
@@ -1116,7 +1082,7 @@ test "a scene goes on over a break" with scenarios {
     Dust.
 
     """
-  stdout = """
+  expected = """
     WHO SPEAKS IN EACH SCENE
 
     1. INT. BARN - DAY
@@ -1129,18 +1095,12 @@ test "a scene goes on over a break" with scenarios {
          (nobody speaks)
 
     """
-  with_tool(() => {
-    expect run_command("--numbered --only speakers", input) == CommandResult { stdout }
-  })
+  expect printed("--numbered --only speakers", input) == expected
 }
 
-test "a script with nothing but breaks is empty" with scenarios {
-  with_tool(() => {
-    expect run_command("", input: "===\n\n====\n") == CommandResult {}
-  })
-}
+test "a script with nothing but breaks is empty" { expect printed("", "===\n\n====\n") == "" }
 
-test "sides have a scene whose cue lacks the space after a dot" with scenarios {
+test "sides have a scene whose cue lacks the space after a dot" {
   input = """
     INT. WARD
 
@@ -1158,7 +1118,7 @@ test "sides have a scene whose cue lacks the space after a dot" with scenarios {
     It's bad.
 
     """
-  stdout = """
+  expected = """
 
                                                               1.
 
@@ -1181,12 +1141,10 @@ test "sides have a scene whose cue lacks the space after a dot" with scenarios {
          DR.LEE
 
     """
-  with_tool(() => {
-    expect run_command("--sides 'DR. LEE'", input) == CommandResult { stdout }
-  })
+  expect printed("--sides 'DR. LEE'", input) == expected
 }
 
-test "spaces next to a dot or a # don't make another speaker, and others do" with scenarios {
+test "spaces next to a dot or a # don't make another speaker, and others do" {
   input = """
     INT. GATE
 
@@ -1224,7 +1182,7 @@ test "spaces next to a dot or a # don't make another speaker, and others do" wit
     Yes.
 
     """
-  stdout = """
+  expected = """
     WHO SPEAKS IN EACH SCENE
 
     1. INT. GATE
@@ -1238,12 +1196,10 @@ test "spaces next to a dot or a # don't make another speaker, and others do" wit
          JOANN
 
     """
-  with_tool(() => {
-    expect run_command("--only speakers", input) == CommandResult { stdout }
-  })
+  expect printed("--only speakers", input) == expected
 }
 
-test "sides have a scene whose cue has low quotes" with scenarios {
+test "sides have a scene whose cue has low quotes" {
   input = """
     INT. A
 
@@ -1259,7 +1215,7 @@ test "sides have a scene whose cue has low quotes" with scenarios {
     Nein.
 
     """
-  stdout = """
+  expected = """
 
                                                               1.
 
@@ -1285,12 +1241,10 @@ test "sides have a scene whose cue has low quotes" with scenarios {
          HANS „BUD“ MEIER
 
     """
-  with_tool(() => {
-    expect run_command("--sides 'HANS \"BUD\" MEIER'", input) == CommandResult { stdout }
-  })
+  expect printed("--sides 'HANS \"BUD\" MEIER'", input) == expected
 }
 
-test "quotes, apostrophes and hyphens of one group don't make another speaker" with scenarios {
+test "quotes, apostrophes and hyphens of one group don't make another speaker" {
   input = """
     INT. BAR
 
@@ -1331,7 +1285,7 @@ test "quotes, apostrophes and hyphens of one group don't make another speaker" w
     Yes.
 
     """
-  stdout = """
+  expected = """
     WHO SPEAKS IN EACH SCENE
 
     1. INT. BAR
@@ -1342,12 +1296,10 @@ test "quotes, apostrophes and hyphens of one group don't make another speaker" w
          JO-ANN
 
     """
-  with_tool(() => {
-    expect run_command("--only speakers", input) == CommandResult { stdout }
-  })
+  expect printed("--only speakers", input) == expected
 }
 
-test "a sentence with other kinds of space is cut after one of them" with scenarios {
+test "a sentence with other kinds of space is cut after one of them" {
   input = """
     ANN
     I\u{a0}never\u{a0}wanted\u{a0}any\u{a0}of\u{a0}this\u{a0}to\u{a0}happen,\u{a0}Robert.
@@ -1359,7 +1311,7 @@ test "a sentence with other kinds of space is cut after one of them" with scenar
     Then you should have spoken to Mr.\u{a0}Lee.
 
     """
-  stdout = """
+  expected = """
 
                                                               1.
 
@@ -1376,12 +1328,10 @@ test "a sentence with other kinds of space is cut after one of them" with scenar
               Mr.\u{a0}Lee.
 
     """
-  with_tool(() => {
-    expect run_command("--only pages", input) == CommandResult { stdout }
-  })
+  expect printed("--only pages", input) == expected
 }
 
-test "a run that's too wide is cut after its last dash that serves" with scenarios {
+test "a run that's too wide is cut after its last dash that serves" {
   input = """
     ANN
     Wait—listen—please—Robert—nobody—understands. Go.
@@ -1396,7 +1346,7 @@ test "a run that's too wide is cut after its last dash that serves" with scenari
     —Noooooooooooooooooooooooooooooooooooooooo!
 
     """
-  stdout = """
+  expected = """
 
                                                               1.
 
@@ -1418,12 +1368,10 @@ test "a run that's too wide is cut after its last dash that serves" with scenari
               ooooooo!
 
     """
-  with_tool(() => {
-    expect run_command("--only pages", input) == CommandResult { stdout }
-  })
+  expect printed("--only pages", input) == expected
 }
 
-test "a name with CONT'D among its extensions doesn't get another" with scenarios {
+test "a name with CONT'D among its extensions doesn't get another" {
   input = """
     ANN (CONT'D, V.O.)
     One.
@@ -1434,7 +1382,7 @@ test "a name with CONT'D among its extensions doesn't get another" with scenario
     Six.
 
     """
-  stdout = """
+  expected = """
 
                                                               1.
 
@@ -1452,12 +1400,10 @@ test "a name with CONT'D among its extensions doesn't get another" with scenario
               Six.
 
     """
-  with_tool(() => {
-    expect run_command("--lines 6 --only pages", input) == CommandResult { stdout }
-  })
+  expect printed("--lines 6 --only pages", input) == expected
 }
 
-test "nor does one whose CONT'D is in small letters, with another apostrophe" with scenarios {
+test "nor does one whose CONT'D is in small letters, with another apostrophe" {
   input = """
     ANN (cont‘d)
     One.
@@ -1470,7 +1416,7 @@ test "nor does one whose CONT'D is in small letters, with another apostrophe" wi
     ~Four.
 
     """
-  stdout = """
+  expected = """
 
                                                               1.
 
@@ -1493,7 +1439,5 @@ test "nor does one whose CONT'D is in small letters, with another apostrophe" wi
               Four.
 
     """
-  with_tool(() => {
-    expect run_command("--only pages", input) == CommandResult { stdout }
-  })
+  expect printed("--only pages", input) == expected
 }
