@@ -89,10 +89,20 @@ test "the list shows silent scenes, and voices before the first scene" {
 
 test "an empty screenplay prints nothing" { expect printed("", "\n \n") == "" }
 
-test "a missing file or a page that's too short is refused" {
-  expect run("x")
-    == CommandResult { exit_code: 2, stderr: "screenplay: \"x\": no such file or folder\n" }
-  expect run("--lines 5 barn.txt", files: barn_file).exit_code == 2
+test "a missing file is refused" {
+  name = each("x", "missing.txt")
+  expect run(name)
+    == CommandResult { exit_code: 2, stderr: "screenplay: \"{name}\": no such file or folder\n" }
+}
+
+test "a page that's too short is refused" {
+  refusal = CommandResult {
+    exit_code: 2,
+    stderr: "screenplay: --lines must be at least 6 (see --help)\n",
+  }
+
+  expect run("--lines 5 barn.txt", files: barn_file) == refusal
+  expect run("--lines 5", "Rain.\n") == refusal
 }
 
 test "a file that isn't UTF-8 is refused" {
@@ -1437,6 +1447,187 @@ test "nor does one whose CONT'D is in small letters, with another apostrophe" {
 
                           BOB (V.O.) (CONT'D)
               Four.
+
+    """
+  expect printed("--only pages", input) == expected
+}
+
+test "a repeated name that would take over half the page is cut short, even inside a word" {
+  input = """
+    ALL THE GOOD PEOPLE OF BARTHOLOMEW STREET, THE CHOIR, THE BELL RINGERS AND THE VERGER'S THREE ELDERLY AUNTS
+    Amen.
+    Amen.
+    Amen.
+    Amen.
+
+    """
+  expected = """
+
+                                                              1.
+
+                          ALL THE GOOD PEOPLE OF BARTHOLOMEW
+                          STREET, THE CHOIR, THE BELL RINGERS
+                          AND THE VERGER'S THREE ELDERLY AUNTS
+              Amen.
+              Amen.
+                          (MORE)
+    \u{c}
+                                                              2.
+
+                          ALL THE GOOD PEOPLE OF BAR... (CONT'D)
+              Amen.
+              Amen.
+
+    """
+  expect printed("--lines 6 --only pages", input) == expected
+}
+
+test "a file's byte order mark, line endings and control characters don't reach the page" {
+  typed = "\u{feff}INT. BARN\r\n\r\n\tANN\r\nOne\ttwo.\u{1b}\rThree.\r\n"
+  expected = """
+
+                                                              1.
+
+    INT. BARN
+
+                          ANN
+              One two.\u{fffd}
+              Three.
+    \u{c}
+    WHO SPEAKS IN EACH SCENE
+
+    1. INT. BARN
+         ANN
+
+    """
+  expect printed("barn.txt", files: [("barn.txt", typed)]) == expected
+}
+
+test "a heading or a name above a break, or at the end, gets a closing line" {
+  input = """
+    Rain.
+
+    INT. BARN
+    ===
+    A cow.
+
+    @ANN
+    ===
+    ~Hello.
+
+    EXT. YARD
+
+    """
+  expected = """
+
+                                                              1.
+
+    Rain.
+
+    INT. BARN
+                                                     (CONTINUED)
+    \u{c}
+                                                              2.
+
+    A cow.
+
+                          ANN
+                          (MORE)
+    \u{c}
+                                                              3.
+
+                          ANN (CONT'D)
+              Hello.
+
+    EXT. YARD
+                                                 (END OF SCRIPT)
+
+    """
+  expect printed("--only pages", input) == expected
+}
+
+test "a page ends early to keep a direction with its dialogue" {
+  input = """
+    ANN
+    One.
+    Two.
+    Three.
+    Four.
+    (without looking up from her book)
+    Five.
+    ^softly
+    Six.
+
+    >FADE INTO BLACK
+
+    """
+  expected = """
+
+                                                              1.
+
+                          ANN
+              One.
+              Two.
+              Three.
+              Four.
+                          (MORE)
+    \u{c}
+                                                              2.
+
+                          ANN (CONT'D)
+                    (without looking up from
+                     her book)
+              Five.
+                    softly
+              Six.
+
+                                                 FADE INTO BLACK
+
+    """
+  expect printed("--lines 8 --only pages", input) == expected
+}
+
+test "the list wraps a long name, and has a silent speaker only if they're forced" {
+  input = """
+    .THE NAVE
+
+    ANN, BOB, THE VICAR AND ALL OF THE OTHERS WHO ARE IN THE CHOIR (O.S.)
+    Amen.
+
+    @McCoy
+
+    BANG
+    (far off)
+
+    MCCOY (V.O.)
+    What was that?
+
+    """
+  expected = """
+    WHO SPEAKS IN EACH SCENE
+
+    1. THE NAVE
+         ANN, BOB, THE VICAR AND ALL OF THE OTHERS WHO ARE IN
+           THE CHOIR
+         McCoy
+
+    """
+  expect printed("--only speakers", input) == expected
+}
+
+test "a wide character takes two columns" {
+  input = """
+    @小明
+    你好世界你好世界你好世界你好世界你好世界
+
+    """
+  expected = """
+
+                                                              1.
+
+                          小明
+              你好世界你好世界你好世界你好世界你
+              好世界
 
     """
   expect printed("--only pages", input) == expected
