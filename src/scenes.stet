@@ -1,5 +1,6 @@
 // Finds who speaks in each scene.
 import unicode
+import ./appearance
 import ./script { Line }
 import ./shapes
 
@@ -158,6 +159,6 @@ fn cue_key(cue: Str) -> Text {
 // same key. Whether there's a space at all still counts, unless it's next to a dot or a #.
 fn person_key(name: Str) -> Text {
   // The case is folded first, since that turns ŉ into an apostrophe and an n.
-  key = shapes.with_plain_punctuation(unicode.name_key(shapes.as_seen(name)))
+  key = shapes.with_plain_punctuation(unicode.name_key(appearance.as_seen(name)))
   key.replace(" .", ".").replace(". ", ".").replace(" #", "#").replace("# ", "#")
 }

@@ -1,6 +1,9 @@
 // What each typed line looks like. All that counts of its neighbors is a blank line or a
 // break above it.
 import unicode
+import ./appearance {
+  as_seen, is_invisible, is_unseen, is_visible, last_parentheses_start, shows, skip_invisible,
+}
 
 // What a line is in the screenplay, and the mark that forces it.
 pub table Kind | mark: Str {
@@ -30,18 +33,6 @@ pub fn begins_with_word(text: Str) -> Bool { text.size > 0 and text[0] != ' ' }
 const heading_openers: List<Text> = ["INT", "EXT", "INT/EXT", "EXT/INT", "I/E"]
 const opener_ends = ascii_set(". ")
 const fades: List<Text> = ["FADE IN", "FADE OUT", "FADE TO BLACK", "CUT TO BLACK"]
-
-spec fn shows(text: Str) -> Bool {
-  any char in text.chars { is_visible(char) }
-}
-
-spec fn visible_count(text: Str) -> Int {
-  utf8_chars(text).count(code => Char.of(u32.wrap(code)) is some(char) and is_visible(char))
-}
-
-spec fn is_visible(char: Char) -> Bool {
-  not char.is_space() and not unicode.is_default_ignorable(char)
-}
 
 spec fn has_only_capitals(text: Str) -> Bool {
   (any char in text.chars { unicode.is_upper(char) })
@@ -171,37 +162,6 @@ fn is_page_break(text: Str) -> Bool {
     and not as_seen(text).has(' ')
 }
 
-// Pasted text may hold characters such as a zero-width space, which the writer can't see.
-fn is_unseen(char: Char) -> Bool { char.is_space() or unicode.is_default_ignorable(char) }
-
-fn is_invisible(text: Str) -> Bool { text.chars.all(char => is_unseen(char)) }
-
-fn skip_invisible(text: Str) -> Str {
-  // Nothing that shows is skipped.
-  claim text.ends_with(result) and visible_count(result) == visible_count(text)
-
-  var start = 0
-  for char in text.chars {
-    invariant 0 <= start <= text.size and _rest == text[start..]
-    invariant visible_count(_rest) == visible_count(text)
-
-    if not is_unseen(char) { break }
-    start += char.utf8_size()
-  }
-
-  text[start..]
-}
-
-// Returns the words that a reader sees in `text`, with one ordinary space between them.
-pub fn as_seen(text: Str) -> Text {
-  var shown = ""
-  for char in text.chars {
-    if not unicode.is_default_ignorable(char) { shown.push_char(char) }
-  }
-
-  unicode.words(shown).join(" ")
-}
-
 // Editors put each of these in place of the first of its group.
 const quotes: List<Char> = ['"', '“', '”', '„', '\u{201f}']
 pub const apostrophes: List<Char> = ['\'', '‘', '’', '‚', '‛', '\u{2bc}']
@@ -252,20 +212,6 @@ fn is_in_capitals(text: Str) -> Bool {
   }
 
   has_capital
-}
-
-// If the text ends with a closing parenthesis, returns the position of the one that opened it.
-fn last_parentheses_start(text: Str) -> Int? {
-  (_, some(after)) = text.cut_last(')') else return none
-  if not is_invisible(after) { return none }
-  var depth = 0
-  for at, byte in reverse text.bytes[..text.size - after.size] {
-    if byte == ')' { depth += 1 }
-    if byte == '(' { depth -= 1 }
-    if depth == 0 { return at }
-  }
-
-  none
 }
 
 // Returns a speaker's name without extensions such as "(V.O.)" and "(cont'd)".
