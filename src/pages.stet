@@ -1,6 +1,6 @@
 // Divides rows into pages, and continues the speeches that run over.
 import ./layout { Row }
-import ./shapes
+import ./names { contd, mark_after, missing_contd }
 import ./wrapping { words, words_in_column }
 
 // How many lines of script a page holds. The smallest has room for a heading, a blank line, a name,
@@ -107,18 +107,6 @@ pub spec fn repeats(rows: [Text], speaker: Str?, height: Int) -> Bool {
 
 spec fn is_cut_short(row: [u8], name: [u8]) -> Bool {
   any kept in 1..=name.size { row == name[..kept] + "..." + mark_after(name[..kept]) }
-}
-
-// What's shown of a name gets a (CONT'D) just when it has none of its own.
-spec fn mark_after(shown: [u8]) -> [u8] {
-  capitals = shown.upper_ascii()
-  has_one = capitals.contains("CONT'D")
-    or capitals.contains("CONT‘D")
-    or capitals.contains("CONT’D")
-    or capitals.contains("CONT‚D")
-    or capitals.contains("CONT‛D")
-    or capitals.contains("CONT\u{2bc}D")
-  if has_one { [] } else { " (CONT'D)" }
 }
 
 pub fn paginate(rows: [Row], height: Height) -> List<Page> {
@@ -323,8 +311,6 @@ fn footer_size(rows: [Row], end: Int) -> Int {
   if footer_at(rows, end) is none { 0 } else { 1 }
 }
 
-const contd = " (CONT'D)"
-
 // Returns the rows that go above the rest of a speech.
 fn repeated_name(speaker: Str?, height: Height) -> List<Text> {
   claim result.size <= height / 2 and repeats(result, speaker, height)
@@ -341,14 +327,6 @@ fn repeated_name(speaker: Str?, height: Height) -> List<Text> {
   }
 
   rows.map(row => "{row}")
-}
-
-fn missing_contd(name: Str) -> Str {
-  claim result == mark_after(name)
-
-  capitals = name.upper_ascii()
-  has_one = shapes.apostrophes.any(apostrophe => capitals.contains("CONT{apostrophe}D"))
-  if has_one { "" } else { contd }
 }
 
 spec fn holds(page: Page, scene: Int) -> Bool { page.rows.any(row => row.scene == scene) }

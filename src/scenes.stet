@@ -1,8 +1,6 @@
 // Finds who speaks in each scene.
-import unicode
-import ./appearance
+import ./names { as_listed, cue_key, is_same_person, key_of, numbered_name, person_key }
 import ./script { Line }
-import ./shapes
 
 // `speakers` has each name once, in the order in which they first speak.
 pub data Scene { heading: Str, speakers: List<Text> }
@@ -46,16 +44,6 @@ spec fn cast(lines: [Line]) -> [Text] {
 
 spec fn name_in(line: Line) -> Text { as_listed(line.text) }
 
-spec fn as_listed(cue: Str) -> Text {
-  if shapes.numbered_name(cue) returns _ { shapes.numbered_name(cue) } else { cue }
-}
-
-spec fn is_same_person(a: Str, b: Str) -> Bool { key_of(a) == key_of(b) }
-
-spec fn key_of(name: Str) -> Text {
-  if person_key(name) returns _ { person_key(name) } else { "" }
-}
-
 pub fn break_down(lines: [Line]) -> Breakdown {
   claim result.opening == cast(until_heading(lines))
 
@@ -95,7 +83,7 @@ fn speakers_until_heading(lines: [Line]) -> List<Text> {
 
     if line.kind == :heading { break }
     if line.kind != :speaker { continue }
-    name = shapes.numbered_name(line.text)
+    name = numbered_name(line.text)
     if seen.add(person_key(name)) { names.push(name) }
   }
 
@@ -147,18 +135,4 @@ pub fn spoken_in(lines: [Line], names: [Text]) -> Set<Int> {
   missing = names.filter(name => not found.has(cue_key(name)))
   if not missing.is_empty() { fail SpeakNowhere { names: missing } }
   numbers
-}
-
-fn cue_key(cue: Str) -> Text {
-  claim result == key_of(as_listed(cue))
-
-  person_key(shapes.numbered_name(cue))
-}
-
-// Names that differ only in case, in spacing or in the style of their quotes and hyphens have the
-// same key. Whether there's a space at all still counts, unless it's next to a dot or a #.
-fn person_key(name: Str) -> Text {
-  // The case is folded first, since that turns ŉ into an apostrophe and an n.
-  key = shapes.with_plain_punctuation(unicode.name_key(appearance.as_seen(name)))
-  key.replace(" .", ".").replace(". ", ".").replace(" #", "#").replace("# ", "#")
 }

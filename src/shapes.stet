@@ -4,6 +4,7 @@ import unicode
 import ./appearance {
   as_seen, is_invisible, is_unseen, is_visible, last_parentheses_start, shows, skip_invisible,
 }
+import ./names { bare_name }
 
 // What a line is in the screenplay, and the mark that forces it.
 pub table Kind | mark: Str {
@@ -162,24 +163,6 @@ fn is_page_break(text: Str) -> Bool {
     and not as_seen(text).has(' ')
 }
 
-// Editors put each of these in place of the first of its group.
-const quotes: List<Char> = ['"', '“', '”', '„', '\u{201f}']
-pub const apostrophes: List<Char> = ['\'', '‘', '’', '‚', '‛', '\u{2bc}']
-const hyphens: List<Char> = ['-', '\u{2010}', '\u{2011}']
-
-// Returns `text` with its quotes, apostrophes and hyphens as they are on a keyboard.
-pub fn with_plain_punctuation(text: Str) -> Text {
-  var plain = ""
-  for char in text.chars { plain.push_char(plain_form(char)) }
-  plain
-}
-
-fn plain_form(char: Char) -> Char {
-  if quotes.has(char) { return '"' }
-  if apostrophes.has(char) { return '\'' }
-  if hyphens.has(char) { '-' } else { char }
-}
-
 fn opens_like_heading(text: Str) -> Bool {
   end = text.find_in(opener_ends) else return false
   heading_openers.has(text[..end])
@@ -212,41 +195,4 @@ fn is_in_capitals(text: Str) -> Bool {
   }
 
   has_capital
-}
-
-// Returns a speaker's name without extensions such as "(V.O.)" and "(cont'd)".
-fn bare_name(speaker: Str) -> Str {
-  spec has_extension = speaker.cut_last(')').1 is some(after) and not shows(after)
-  claim has_extension or result == speaker
-
-  name_start = speaker.size - skip_invisible(speaker).size
-  var name = speaker
-  while last_parentheses_start(name) is some(start) and start > name_start {
-    name = unicode.trim(name[..start])
-  }
-
-  name
-}
-
-// Returns a speaker's name with its numbers, as in "GUARD (2)", but without other extensions.
-pub fn numbered_name(speaker: Str) -> Text {
-  claim result.starts_with(bare_name(speaker))
-  claim if bare_name(speaker) == speaker { result == speaker }
-
-  name = bare_name(speaker)
-  var rest = speaker, numbers = List<Text>()
-  while rest.size > name.size and last_parentheses_start(rest) is some(start) {
-    extension = as_seen(rest[start..])
-    if is_number(extension) { numbers.push(" " + extension) }
-    rest = unicode.trim(rest[..start])
-  }
-
-  var numbered: Text = name
-  for number in reverse numbers { numbered += number }
-  numbered
-}
-
-fn is_number(extension: Str) -> Bool {
-  digits = extension.trim_prefix("(").trim_prefix("#").trim_suffix(")")
-  not digits.is_empty() and digits.bytes.all(byte => byte.is_digit())
 }

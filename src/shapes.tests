@@ -66,9 +66,6 @@ test "a mark and a space let the text begin with any mark" {
 
 expect read_anywhere(". 1984") == TypedLine { shape: :forced(:heading), text: "1984" }
 expect read_anywhere("~@ann is me") == TypedLine { shape: :forced(:dialogue), text: "@ann is me" }
-expect bare_name("ANN (V.O.) (CONT'D)") == "ANN"
-expect bare_name("(VOICE)") == "(VOICE)"
-expect bare_name("\u{200b}(VOICE)") == "\u{200b}(VOICE)"
 
 table Unseen     | text: Str {
   zero_width     | "\u{200b}"
@@ -110,9 +107,4 @@ test "a line's shape doesn't depend on what can't be seen around its words" (
   )
   space = unseen(gap) + each(" ", "\u{a0}")
   expect shape(unseen(front) + line.replace(" ", space) + unseen(back)) == expected
-}
-
-test "a name that's in parentheses itself is kept once" {
-  expect numbered_name("(1)") == "(1)"
-  expect numbered_name("(VOICE) (O.S.)(2)") == "(VOICE) (2)"
 }
