@@ -50,7 +50,7 @@ fn printable(char: Char) -> Char? {
   match char {
     // Tabs and form feeds would move text out of its column, or onto another sheet.
     '\t' | '\u{c}' => ' '
-    // Word processors write these for a line break.
+    // Word processors write these for a line ending.
     '\u{b}' | '\u{85}' | '\u{2028}' | '\u{2029}' => '\n'
     '\u{feff}' => none
     '\u{0}'..='\u{1f}' | '\u{7f}'..='\u{9f}' => '\u{fffd}'

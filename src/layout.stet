@@ -2,7 +2,7 @@
 part proofs/layout
 
 import unicode
-import ./script { Line, is_unbroken }
+import ./script { Line, is_single_line }
 import ./shapes { Kind }
 import ./wrapping { words, words_in_column }
 
@@ -120,8 +120,8 @@ pub fn lay_out(lines: [Line], is_numbered: Bool = false) -> List<Row> {
 
   // Dialogue can be told by its column, and each row is a single line.
   claim every row in result { is_in_column(row) }
-  claim if every line in lines { is_unbroken(line.text, line.speaker) } {
-    every row in result { is_unbroken(row.text, row.speaker) }
+  claim if every line in lines { is_single_line(line.text, line.speaker) } {
+    every row in result { is_single_line(row.text, row.speaker) }
   }
 
   claim every row in result { is_lined_up(row, is_numbered) }

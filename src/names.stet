@@ -88,7 +88,7 @@ fn plain_form(char: Char) -> Char {
 pub const contd = " (CONT'D)"
 
 // What's shown of a name gets a (CONT'D) just when it has none of its own.
-pub spec fn mark_after(shown: [u8]) -> [u8] {
+pub spec fn contd_after(shown: [u8]) -> [u8] {
   capitals = shown.upper_ascii()
   has_one = capitals.contains("CONT'D")
     or capitals.contains("CONT‘D")
@@ -101,7 +101,7 @@ pub spec fn mark_after(shown: [u8]) -> [u8] {
 
 // Returns what to add to a name that's repeated above the rest of a speech.
 pub fn missing_contd(name: Str) -> Str {
-  claim result == mark_after(name)
+  claim result == contd_after(name)
 
   capitals = name.upper_ascii()
   has_one = apostrophes.any(apostrophe => capitals.contains("CONT{apostrophe}D"))

@@ -177,15 +177,16 @@ test "a space makes another person just when it's next to neither a dot nor a #"
   check_cues(one, other, is_one_person)
 }
 
-const mark_groups: List<Text> = ["\"“”„\u{201f}", "'‘’‚‛\u{2bc}", "-\u{2010}\u{2011}"]
-const marks_in_no_group = "«\u{2033}`´′,–—−"
+const punctuation_groups: List<Text> = ["\"“”„\u{201f}", "'‘’‚‛\u{2bc}", "-\u{2010}\u{2011}"]
+const punctuation_in_no_group = "«\u{2033}`´′,–—−"
 
 test "two quotes or hyphens make one person just when they're of one group" {
   name = each("O_NEIL", "AL _RED_", "_TIL DAWN", "DR. _J_ #1 (2)")
-  marks = (mark_groups.join("") + marks_in_no_group).char_list().map(mark => "{mark}")
-  for one in marks {
-    for other in marks {
-      share_a_group = mark_groups.any(group => group.contains(one) and group.contains(other))
+  characters =
+    (punctuation_groups.join("") + punctuation_in_no_group).char_list().map(char => "{char}")
+  for one in characters {
+    for other in characters {
+      share_a_group = punctuation_groups.any(group => group.contains(one) and group.contains(other))
       check_cues(name.replace("_", one), name.replace("_", other), one == other or share_a_group)
     }
   }

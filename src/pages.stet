@@ -1,6 +1,6 @@
 // Divides rows into pages, and continues the speeches that run over.
 import ./layout { Row }
-import ./names { contd, mark_after, missing_contd }
+import ./names { contd, contd_after, missing_contd }
 import ./wrapping { words, words_in_column }
 
 // How many lines of script a page holds. The smallest has room for a heading, a blank line, a name,
@@ -19,8 +19,8 @@ pub data Page { number: Int, repeated_name: List<Text>, rows: List<Row>, footer:
 // The numbers of the first and last pages that hold any of a scene.
 pub data Span { first: Int, last: Int }
 
-// The places where a page could end, from worst to best.
-type Break = inside_label | after_label | after_direction | strands_a_row | clean
+// The ways in which a page could end, from worst to best.
+type Ending = inside_label | after_label | after_direction | strands_a_row | clean
 
 // A label is a scene heading or a speaker's name, which belongs with what follows it.
 pub fn is_label(row: Row) -> Bool { row.kind is :heading | :speaker }
@@ -99,14 +99,14 @@ pub proof fn breaks_are_page_tops(pages: [Page]) {
 pub spec fn repeats(rows: [Text], speaker: Str?, height: Int) -> Bool {
   opaque
   name = speaker else return rows.is_empty()
-  in_full = words_in_column(name.bytes + mark_after(name), 38)
+  in_full = words_in_column(name.bytes + contd_after(name), 38)
   if not name.has('\n') and any row in rows { row.has('\n') } { return false }
   rows.flat_map(row => words(row)) == in_full
     or (in_full.size > height / 2 and rows.size == 1 and is_cut_short(rows[0], name))
 }
 
 spec fn is_cut_short(row: [u8], name: [u8]) -> Bool {
-  any kept in 1..=name.size { row == name[..kept] + "..." + mark_after(name[..kept]) }
+  any kept in 1..=name.size { row == name[..kept] + "..." + contd_after(name[..kept]) }
 }
 
 pub fn paginate(rows: [Row], height: Height) -> List<Page> {
@@ -240,8 +240,8 @@ fn first_page(rows: [Row], name: [Text], height: Height, number: Int) -> Page {
   Page { number, repeated_name: name, rows: rows[..end], footer: footer_at(rows, end) }
 }
 
-// Returns how many rows to put in `room` lines: up to the last of the best breaks that fit. It
-// never goes past a break that the writer typed.
+// Returns how many rows to put in `room` lines: up to the last of the best endings that fit. It
+// never goes past a break.
 fn best_end(rows: [Row], room: Int) -> Int {
   require rows.size > 0, room >= 2
   claim 0 < result <= rows.size
@@ -271,14 +271,14 @@ fn best_end(rows: [Row], room: Int) -> Int {
     if lines > room { break }
 
     end = at + 1
-    is_as_good = Int(break_at(rows, end)) >= Int(break_at(rows, best))
+    is_as_good = Int(ending_at(rows, end)) >= Int(ending_at(rows, best))
     if is_as_good and lines + footer_size(rows, end) <= room { best = end }
   }
 
   best
 }
 
-fn break_at(rows: [Row], end: Int) -> Break {
+fn ending_at(rows: [Row], end: Int) -> Ending {
   require 0 < end <= rows.size
 
   next = rows.get(end) else return :clean

@@ -4,7 +4,7 @@ part proofs/printing
 import ./layout { Row }
 import ./pages { Footer, Height, Page, Span }
 import ./scenes { Breakdown, Scene }
-import ./script { Line, is_unbroken }
+import ./script { Line, is_single_line }
 import ./sides
 import ./wrapping { words }
 
@@ -283,7 +283,7 @@ fn typeset(lines: [Line], height: Height, is_numbered: Bool) -> List<Page> {
   }
 
   // Dialogue can be told by its column, if nothing else is known to start there.
-  claim if (every line in lines { is_unbroken(line.text, line.speaker) })
+  claim if (every line in lines { is_single_line(line.text, line.speaker) })
       and every row in result.flat_map(page => page.rows) { not passes_for_dialogue(row) } {
     every page in result { is_legible(page) }
   }

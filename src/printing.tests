@@ -327,7 +327,7 @@ test "a numbered heading wraps in what its number leaves, and lines up under its
   ]
 }
 
-test "a heading that its number makes longer moves the page's break" {
+test "a heading that its number makes longer moves the end of the page" {
   text = "a\nb\n\n.{"X".repeat(60)}\n\nc"
   expect screenplay(text, 6, :pages).count("\u{c}") == 0
   expect screenplay(text, 6, :pages, is_numbered: true).cut('\u{c}').1

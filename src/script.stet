@@ -11,8 +11,8 @@ pub data Line {
   scene: Int,         // the number of its scene, which is 0 before the first heading
 }
 
-// A line break in either would print text outside its column.
-pub spec fn is_unbroken(text: Str, speaker: Str?) -> Bool {
+// A line ending in either would print text outside its column.
+pub spec fn is_single_line(text: Str, speaker: Str?) -> Bool {
   not text.has('\n') and if speaker is some(name) { not name.has('\n') }
 }
 
@@ -58,7 +58,7 @@ pub fn parse(text: Str) -> List<Line> {
     result[i].starts_page == follows_break(as_typed, at)
   }
 
-  claim every line in result { is_unbroken(line.text, line.speaker) }
+  claim every line in result { is_single_line(line.text, line.speaker) }
   claim are_speeches_apart(result)
 
   // Dialogue and directions belong to the nearest name above, if there's only speech in between.

@@ -77,27 +77,28 @@ test "pasted text is read as it looks" {
   expect kinds_of(text) == kinds
 }
 
-// Lines to type in any order. `heading` is what each is read as if it opens a paragraph.
-table Numbered | text: Str                | heading: Str {
-  blank        | ""                       | ""
-  looks_blank  | " \u{200b}"              | ""
-  page_break   | "==="                    | ""
-  name         | "ANN"                    | ""
-  prose        | "Rain."                  | ""
-  direction    | "(softly)"               | ""
-  transition   | "CUT TO:"                | ""
-  address      | ".9 ELM ROW"             | "9 ELM ROW"
-  year         | ".2001"                  | "2001"
-  pasted       | " \u{200f}.3 DAYS ON "   | "3 DAYS ON"
-  ordinal      | ".1º ANDAR"              | "1º ANDAR"
-  no_capitals  | ".1984年"                | "1984年"
-  sentence     | ".303 rounds lie about." | ""
-  cyrillic     | ".45 калибр"             | ""
-  extended     | ".50 CAL (off)"          | ""
+// Lines to type in any order. `heading` is the heading that one gives if it opens a paragraph, or
+// else is empty.
+table SampleLine | text: Str                | heading: Str {
+  blank          | ""                       | ""
+  looks_blank    | " \u{200b}"              | ""
+  page_break     | "==="                    | ""
+  name           | "ANN"                    | ""
+  prose          | "Rain."                  | ""
+  direction      | "(softly)"               | ""
+  transition     | "CUT TO:"                | ""
+  address        | ".9 ELM ROW"             | "9 ELM ROW"
+  year           | ".2001"                  | "2001"
+  pasted         | " \u{200f}.3 DAYS ON "   | "3 DAYS ON"
+  ordinal        | ".1º ANDAR"              | "1º ANDAR"
+  no_capitals    | ".1984年"                | "1984年"
+  sentence       | ".303 rounds lie about." | ""
+  cyrillic       | ".45 калибр"             | ""
+  extended       | ".50 CAL (off)"          | ""
 }
 
 test "a dot before a digit is a mark just where it opens a paragraph without small letters" (
-  typed: List<Numbered>,
+  typed: List<SampleLine>,
 ) {
   var expected = List<(Bool, Str)>(), opens_paragraph = true
   for line in typed {
@@ -147,7 +148,7 @@ test "the first line after any number of breaks starts a page" {
     == [("a", false), ("b", true), ("c", false), ("d", true), ("e", false)]
 }
 
-test "a break is a blank line to the lines around it" (typed: List<Numbered>) {
+test "a break is a blank line to the lines around it" (typed: List<SampleLine>) {
   with_breaks = typed.map(line => line.text).join("\n")
   with_blanks = with_breaks.replace("===", "")
   expect parse(with_breaks).map(line => Line { ..line, starts_page: false }) == parse(with_blanks)

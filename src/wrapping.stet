@@ -1,4 +1,4 @@
-// Breaks a line of text into rows that fit a column.
+// Wraps a line of text into rows that fit a column.
 part proofs/wrapping
 
 import unicode
@@ -49,7 +49,7 @@ pub fn wrap(text: Str, width: Int) -> List<Str> {
   // No words are run together, and none that fits is cut in two.
   claim result.flat_map(row => words(row)) == words_in_column(text, width)
 
-  // No line break is added.
+  // No line ending is added.
   claim text.has('\n') or every row in result { not row.has('\n') }
 
   // Each row begins with a word.
@@ -158,7 +158,8 @@ fn piece_size(word: Str, width: Int) -> Int {
 // A joint holds ordinary words together in a run that has no ordinary space.
 fn is_joint(char: Char) -> Bool { char.is_space() or char is '-' | '–' | '—' }
 
-// Returns how many bytes of `text` fit in `width` columns, without parting a letter from its marks.
+// Returns how many bytes of `text` fit in `width` columns, without parting a letter from its
+// accents.
 pub fn fitting_size(text: Str, width: Int) -> Int {
   require width >= 2, text.size > 0
   claim 0 < result <= text.size
@@ -193,7 +194,7 @@ fn graphemes_that_fit(text: Str, width: Int) -> Int {
   end
 }
 
-// A letter can carry any number of marks that take up room, so even one grapheme may be too wide.
+// A letter can carry any number of signs that take up room, so even one grapheme may be too wide.
 // Returns how many of its bytes fit.
 fn bytes_that_fit(grapheme: Str, width: Int) -> Int {
   require width >= 2, grapheme.size > 0

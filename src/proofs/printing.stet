@@ -27,7 +27,9 @@ proof fn joined_rows_show(rows: [[u8]], gap: [u8]) {
 
 // Whether a reader can tell from its printed line if `row` is dialogue.
 spec fn reads_true(row: Row) -> Bool {
-  layout.is_in_column(row) and not passes_for_dialogue(row) and is_unbroken(row.text, row.speaker)
+  layout.is_in_column(row)
+    and not passes_for_dialogue(row)
+    and is_single_line(row.text, row.speaker)
 }
 
 spec fn is_legible(page: Page) -> Bool {
@@ -35,7 +37,7 @@ spec fn is_legible(page: Page) -> Bool {
     and every name in page.repeated_name { not name.has('\n') }
 }
 
-// Whether `lines` have no breaks in them, and have just `spoken` in the dialogue column.
+// Whether `lines` have no line endings in them, and have just `spoken` in the dialogue column.
 spec fn say(lines: [[u8]], spoken: [[u8]]) -> Bool {
   (every line in lines { not line.has('\n') }) and lines.flat_map(line => spoken_on(line)) == spoken
 }
