@@ -126,17 +126,19 @@ pub fn lay_out(lines: [Line], is_numbered: Bool = false) -> List<Row> {
 
   claim every row in result { is_lined_up(row, is_numbered) }
 
-  // Speeches that are apart stay apart.
-  claim if script.are_speeches_apart(lines) { are_speeches_apart(result) }
+  // Speeches that are apart stay apart, so long as what's between them gets a row.
+  claim if script.all_begin_with_words(lines) and script.are_speeches_apart(lines) {
+    are_speeches_apart(result)
+  }
 
   // Each break stays between the same two words, and none is added.
-  claim if script.are_speeches_apart(lines) {
+  claim if script.all_begin_with_words(lines) {
     breaks_in_rows(result) == breaks_in_lines(lines, is_numbered)
   }
 
   var rows = List<Row>()
   for at, line in lines {
-    invariant if script.are_speeches_apart(lines) {
+    invariant if script.all_begin_with_words(lines) and script.are_speeches_apart(lines) {
       are_speeches_apart(rows)
         and if at == 0 {
           rows.is_empty()

@@ -137,6 +137,7 @@ spec fn passes_for_dialogue(row: Row) -> Bool {
 
 spec fn has_lookalike(lines: [Line], height: Height, is_numbered: Bool) -> Bool {
   lines.size <= 1 << 48
+    and script.all_begin_with_words(lines)
     and script.are_speeches_apart(lines)
     and typeset(lines, height, is_numbered) returns _
     and any row in typeset(lines, height, is_numbered).flat_map(page => page.rows) {
@@ -257,7 +258,7 @@ fn pages_text(all: [Page]) -> Text {
 }
 
 fn typeset(lines: [Line], height: Height, is_numbered: Bool) -> List<Page> {
-  proved require script.are_speeches_apart(lines)
+  proved require script.all_begin_with_words(lines), script.are_speeches_apart(lines)
   claim result == pages.paginate(layout.lay_out(lines, is_numbered), height)
 
   // Every word is on the pages once, in order, with its own kind and speaker.

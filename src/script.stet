@@ -16,10 +16,14 @@ pub spec fn is_single_line(text: Str, speaker: Str?) -> Bool {
   not text.has('\n') and if speaker is some(name) { not name.has('\n') }
 }
 
-// Whether there's something to print between one person's speech and another's.
+// Whether each line has something to print, and so gets at least one row.
+pub spec fn all_begin_with_words(lines: [Line]) -> Bool {
+  every line in lines { shapes.begins_with_word(line.text) }
+}
+
+// Whether there's another line between one person's speech and another's.
 pub spec fn are_speeches_apart(lines: [Line]) -> Bool {
-  (every line in lines { shapes.begins_with_word(line.text) })
-    and every i in 1..lines.size { may_adjoin(lines[i - 1].speaker, lines[i].speaker) }
+  every i in 1..lines.size { may_adjoin(lines[i - 1].speaker, lines[i].speaker) }
 }
 
 pub spec fn may_adjoin(above: Str?, below: Str?) -> Bool {
@@ -59,6 +63,7 @@ pub fn parse(text: Str) -> List<Line> {
   }
 
   claim every line in result { is_single_line(line.text, line.speaker) }
+  claim all_begin_with_words(result)
   claim are_speeches_apart(result)
 
   // Dialogue and directions belong to the nearest name above, if there's only speech in between.
