@@ -1,5 +1,6 @@
 // These tests run the real main on a simulated machine.
 import server/scenarios { CommandResult, run_command, start_command }
+import ./command/samples { acts }
 
 with scenarios
 
@@ -46,7 +47,7 @@ const barn_speakers = """
   """
 
 // Runs the command once, on a new machine that has just `files`.
-fn run(arguments: Str, input: Str = "", files: [(Str, [u8])] = []) -> CommandResult {
+pub fn run(arguments: Str, input: Str = "", files: [(Str, [u8])] = []) -> CommandResult {
   var outcome: CommandResult? = none
   scenarios.run(main, autostart: false, files: files, () => {
     outcome = run_command(arguments, input)
@@ -56,7 +57,7 @@ fn run(arguments: Str, input: Str = "", files: [(Str, [u8])] = []) -> CommandRes
 }
 
 // Returns what the command prints. It has to succeed, with nothing on standard error.
-fn printed(arguments: Str, input: Str = "", files: [(Str, [u8])] = []) -> Text {
+pub fn printed(arguments: Str, input: Str = "", files: [(Str, [u8])] = []) -> Text {
   outcome = run(arguments, input, files)
   expect (outcome.exit_code, outcome.stderr) == (0, "")
   outcome.stdout
@@ -380,485 +381,6 @@ test "a number in parentheses is part of a name in the list" {
   expect printed("--only speakers", input) == expected
 }
 
-test "--numbered numbers the headings, and gives each entry its page" {
-  input = """
-    NARRATOR (V.O.)
-    It began with a cow.
-
-    INT. BARN - DAY
-
-    ANN
-    Hello.
-
-    EXT. THE LONG ROAD FROM THE FARM DOWN TO THE HARBOUR - NIGHT
-
-    Rain.
-
-    .1984
-
-    BOB
-    Anyone home?
-
-    """
-  expected = """
-
-                                                              1.
-
-                          NARRATOR (V.O.)
-              It began with a cow.
-
-    1. INT. BARN - DAY
-
-                          ANN
-              Hello.
-
-    2. EXT. THE LONG ROAD FROM THE FARM DOWN TO THE HARBOUR -
-       NIGHT
-
-    Rain.
-
-    3. 1984
-
-                          BOB
-              Anyone home?
-    \u{c}
-    WHO SPEAKS IN EACH SCENE
-
-       (before any scene heading)
-       page 1
-         NARRATOR
-
-    1. INT. BARN - DAY
-       page 1
-         ANN
-
-    2. EXT. THE LONG ROAD FROM THE FARM DOWN TO THE HARBOUR -
-       NIGHT
-       page 1
-         (nobody speaks)
-
-    3. 1984
-       page 1
-         BOB
-
-    """
-  expect printed("--numbered", input) == expected
-}
-
-const farm = """
-  FADE IN:
-
-  INT. BARN - DAY
-
-  ANN
-  Who left the gate open?
-
-  CUT TO:
-
-  EXT. YARD - DAY
-
-  BOB
-  One.
-  Two.
-  Three.
-  Four.
-  Five.
-  Six.
-  Seven.
-  Eight.
-  Nine.
-  Ten.
-  Eleven.
-  Twelve.
-  Thirteen.
-  Fourteen.
-  Fifteen.
-
-  INT. BARN - NIGHT
-
-  ANN (O.S.)
-  Red.
-  Orange.
-  Yellow.
-  Green.
-  Blue.
-  Violet.
-
-  BOB
-  Go to sleep.
-
-  """
-
-test "a scene that runs over has its first and last pages in the list" {
-  expected = """
-
-                                                              1.
-
-    FADE IN:
-
-    1. INT. BARN - DAY
-
-                          ANN
-              Who left the gate open?
-
-                                                         CUT TO:
-
-    2. EXT. YARD - DAY
-
-                          BOB
-              One.
-              Two.
-              Three.
-                          (MORE)
-    \u{c}
-                                                              2.
-
-                          BOB (CONT'D)
-              Four.
-              Five.
-              Six.
-              Seven.
-              Eight.
-              Nine.
-              Ten.
-              Eleven.
-              Twelve.
-              Thirteen.
-              Fourteen.
-              Fifteen.
-    \u{c}
-                                                              3.
-
-    3. INT. BARN - NIGHT
-
-                          ANN (O.S.)
-              Red.
-              Orange.
-              Yellow.
-              Green.
-              Blue.
-              Violet.
-
-                          BOB
-              Go to sleep.
-    \u{c}
-    WHO SPEAKS IN EACH SCENE
-
-    1. INT. BARN - DAY
-       page 1
-         ANN
-
-    2. EXT. YARD - DAY
-       pages 1-2
-         BOB
-
-    3. INT. BARN - NIGHT
-       page 3
-         ANN
-         BOB
-
-    """
-  expect printed("--numbered --lines 16", farm) == expected
-}
-
-test "--sides prints just an actor's scenes, on the whole script's pages" {
-  expected = """
-
-                                                              1.
-
-    INT. BARN - DAY
-
-                          ANN
-              Who left the gate open?
-
-                                                         CUT TO:
-    \u{c}
-                                                              3.
-
-    INT. BARN - NIGHT
-
-                          ANN (O.S.)
-              Red.
-              Orange.
-              Yellow.
-              Green.
-              Blue.
-              Violet.
-
-                          BOB
-              Go to sleep.
-    \u{c}
-    WHO SPEAKS IN EACH SCENE
-
-    1. INT. BARN - DAY
-         ANN
-
-    3. INT. BARN - NIGHT
-         ANN
-         BOB
-
-    """
-  expect printed("--sides ann --lines 16", farm) == expected
-}
-
-test "a speech in sides is continued, and another scene's isn't" {
-  expected = """
-
-                                                              1.
-
-    INT. BARN - DAY
-
-                          ANN
-              Who left the gate open?
-
-                                                         CUT TO:
-    \u{c}
-                                                              2.
-
-    INT. BARN - NIGHT
-
-                          ANN (O.S.)
-              Red.
-              Orange.
-              Yellow.
-              Green.
-                          (MORE)
-    \u{c}
-                                                              3.
-
-                          ANN (O.S.) (CONT'D)
-              Blue.
-              Violet.
-
-                          BOB
-              Go to sleep.
-
-    """
-  expect printed("--sides ANN --lines 19 --only pages", farm) == expected
-}
-
-const castle = """
-  EXT. GATE - NIGHT
-
-  GUARD (1)
-  Halt.
-
-  INT. TOWER - NIGHT
-
-  GUARD (2)
-  Who is it?
-
-  INT. KITCHEN - NIGHT
-
-  COOK
-  Soup.
-
-  GUARD (V.O.) (1)
-  Later.
-
-  INT. CELL - NIGHT
-
-  GUARD
-  Quiet.
-
-  INT. PANTRY - NIGHT
-
-  COOK & GUARD
-  Mice!
-
-  EXT. GARDEN - DAWN
-
-  @Cook
-  No leeks.
-
-  """
-
-test "--sides may be repeated, and matches names as the list does" {
-  expected = """
-
-                                                              1.
-
-    1. EXT. GATE - NIGHT
-
-                          GUARD (1)
-              Halt.
-
-    3. INT. KITCHEN - NIGHT
-
-                          COOK
-              Soup.
-
-                          GUARD (V.O.) (1)
-              Later.
-
-    6. EXT. GARDEN - DAWN
-
-                          Cook
-              No leeks.
-    \u{c}
-    WHO SPEAKS IN EACH SCENE
-
-    1. EXT. GATE - NIGHT
-       page 1
-         GUARD (1)
-
-    3. INT. KITCHEN - NIGHT
-       page 1
-         COOK
-         GUARD (1)
-
-    6. EXT. GARDEN - DAWN
-       page 1
-         Cook
-
-    """
-  expect printed("--numbered --sides cook --sides 'Guard(1) (O.S.)'", castle) == expected
-}
-
-test "the list in sides keeps the whole list's numbers, indent and pages" {
-  input = """
-    INT. ROOM A
-
-    Dust.
-
-    INT. ROOM B
-
-    ANN
-    Here.
-
-    INT. ROOM C
-
-    Dust.
-
-    INT. ROOM D
-
-    Dust.
-
-    INT. ROOM E
-
-    Dust.
-
-    INT. ROOM F
-
-    Dust.
-
-    INT. ROOM G
-
-    Dust.
-
-    INT. ROOM H
-
-    Dust.
-
-    INT. ROOM I
-
-    Dust.
-
-    INT. ROOM J
-
-    ANN
-    And here.
-
-    BOB
-    At last.
-
-
-    """
-  expected = """
-    WHO SPEAKS IN EACH SCENE
-
-     2. INT. ROOM B
-        page 1
-          ANN
-
-    10. INT. ROOM J
-        page 4
-          ANN
-          BOB
-
-    """
-  expect printed("--numbered --sides ANN --lines 12 --only speakers", input) == expected
-}
-
-test "a page in sides that's left ending on a name says (END OF SCENE)" {
-  input = """
-    BLACK SCREEN
-
-    ANN (V.O.)
-    Listen.
-
-    @BOB
-
-    INT. BARN - DAY
-
-    A cow.
-
-    INT. LOFT - DAY
-
-    ANN
-    Up here.
-
-    EXT. YARD - DAY
-
-    """
-  expected = """
-
-                                                              1.
-
-    BLACK SCREEN
-
-                          ANN (V.O.)
-              Listen.
-
-                          BOB
-                                                  (END OF SCENE)
-    \u{c}
-                                                              2.
-
-    INT. LOFT - DAY
-
-                          ANN
-              Up here.
-
-    """
-  expect printed("--sides ANN --lines 14 --only pages", input) == expected
-}
-
-test "a name that speaks nowhere is refused, and nothing is printed" {
-  expect run("--sides COOK --sides BUTLER", castle)
-    == CommandResult { exit_code: 2, stderr: "screenplay: BUTLER speaks in no scene\n" }
-  expect run("--only speakers --sides 'René \"Red\"' --sides ann", "") == CommandResult {
-    exit_code: 2,
-    stderr: "screenplay: René \"Red\" speaks in no scene\nscreenplay: ann speaks in no scene\n",
-  }
-}
-
-const acts = """
-  INT. BARN - DAY
-
-  ANN
-  Who left the gate open?
-
-  END OF ACT ONE
-
-  ===
-
-  EXT. ROAD - DAY
-
-  Sheep, as far as the bend.
-
-  BOB
-  Not me.
-
-  ===
-
-  INT. KITCHEN - NIGHT
-
-  ANN
-  Forty-one. We had forty.
-
-  """
-
 test "a break starts a new page, and the numbers go on" {
   expected = """
 
@@ -1036,39 +558,6 @@ test "a break where the page would end anyway adds no page" {
 
     """
   expect printed("--lines 6 --only pages", input) == expected
-}
-
-test "sides have the page numbers of the script with its breaks" {
-  expected = """
-
-                                                              1.
-
-    1. INT. BARN - DAY
-
-                          ANN
-              Who left the gate open?
-
-    END OF ACT ONE
-    \u{c}
-                                                              3.
-
-    3. INT. KITCHEN - NIGHT
-
-                          ANN
-              Forty-one. We had forty.
-    \u{c}
-    WHO SPEAKS IN EACH SCENE
-
-    1. INT. BARN - DAY
-       page 1
-         ANN
-
-    3. INT. KITCHEN - NIGHT
-       page 3
-         ANN
-
-    """
-  expect printed("--numbered --sides ann", acts) == expected
 }
 
 test "a scene goes on over a break" {
