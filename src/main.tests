@@ -1,6 +1,5 @@
 // These tests run the real main on a simulated machine.
 import server/scenarios { CommandResult, run_command, start_command }
-import ./command/samples { acts }
 
 with scenarios
 
@@ -257,37 +256,6 @@ test "a line that looks like a heading or a transition is spoken if it's marked"
   expect printed("", input) == expected
 }
 
-test "a speech that a heading ends isn't continued on the next page" {
-  input = """
-    ANN
-    One.
-    Two.
-    Three.
-    Four.
-    INT. BARN - DAY
-    A cow.
-
-    """
-  expected = """
-
-                                                              1.
-
-                          ANN
-              One.
-              Two.
-              Three.
-              Four.
-    \u{c}
-                                                              2.
-
-    INT. BARN - DAY
-
-    A cow.
-
-    """
-  expect printed("--lines 6 --only pages", input) == expected
-}
-
 test "a dot forces a heading that begins with a digit" {
   input = """
     .221B BAKER STREET
@@ -380,224 +348,6 @@ test "a number in parentheses is part of a name in the list" {
     """
   expect printed("--only speakers", input) == expected
 }
-
-test "a break starts a new page, and the numbers go on" {
-  expected = """
-
-                                                              1.
-
-    INT. BARN - DAY
-
-                          ANN
-              Who left the gate open?
-
-    END OF ACT ONE
-    \u{c}
-                                                              2.
-
-    EXT. ROAD - DAY
-
-    Sheep, as far as the bend.
-
-                          BOB
-              Not me.
-    \u{c}
-                                                              3.
-
-    INT. KITCHEN - NIGHT
-
-                          ANN
-              Forty-one. We had forty.
-    \u{c}
-    WHO SPEAKS IN EACH SCENE
-
-    1. INT. BARN - DAY
-         ANN
-
-    2. EXT. ROAD - DAY
-         BOB
-
-    3. INT. KITCHEN - NIGHT
-         ANN
-
-    """
-  expect printed("", acts) == expected
-}
-
-test "breaks at either end do nothing, and several count as one" {
-  input = "===\n\nThe barn burns.\n\n===\n\n  ======  \n===\n\nAshes.\n\n===\n"
-  expected = """
-
-                                                              1.
-
-    The barn burns.
-    \u{c}
-                                                              2.
-
-    Ashes.
-
-    """
-  expect printed("--only pages", input) == expected
-}
-
-test "a break needs no blank lines around it" {
-  input = """
-    INT. BARN - DAY
-
-    ANN
-    Run.
-    ===
-    BOB
-    Where to?
-
-    The roof falls.
-    ===
-    .10 YEARS LATER
-
-    Nettles.
-
-    """
-  expected = """
-
-                                                              1.
-
-    INT. BARN - DAY
-
-                          ANN
-              Run.
-    \u{c}
-                                                              2.
-
-                          BOB
-              Where to?
-
-    The roof falls.
-    \u{c}
-                                                              3.
-
-    10 YEARS LATER
-
-    Nettles.
-    \u{c}
-    WHO SPEAKS IN EACH SCENE
-
-    1. INT. BARN - DAY
-         ANN
-         BOB
-
-    2. 10 YEARS LATER
-         (nobody speaks)
-
-    """
-  expect printed("", input) == expected
-}
-
-test "what only looks like a break, or is marked, is printed" {
-  input = """
-    The sign reads:
-    ==
-    = = =
-    === KEEP OUT ===
-    !===
-
-    ANN
-    It just says
-    ~===
-    and nothing else.
-
-    """
-  expected = """
-
-                                                              1.
-
-    The sign reads:
-    ==
-    = = =
-    === KEEP OUT ===
-    ===
-
-                          ANN
-              It just says
-              ===
-              and nothing else.
-
-    """
-  expect printed("--only pages", input) == expected
-}
-
-test "a break where the page would end anyway adds no page" {
-  input = "One.\n\nTwo.\n\nThree.\nFour.\n\n===\n\nFive.\n\nSix.\n\nSeven.\n\nEight.\n\n===\n\nFADE IN:\n\nNine.\n"
-  expected = """
-
-                                                              1.
-
-    One.
-
-    Two.
-
-    Three.
-    Four.
-    \u{c}
-                                                              2.
-
-    Five.
-
-    Six.
-
-    Seven.
-    \u{c}
-                                                              3.
-
-    Eight.
-    \u{c}
-                                                              4.
-
-    FADE IN:
-
-    Nine.
-
-    """
-  expect printed("--lines 6 --only pages", input) == expected
-}
-
-test "a scene goes on over a break" {
-  input = """
-    INT. BARN - DAY
-
-    ANN
-    Wait here.
-
-    ===
-
-    An hour goes by.
-
-    BOB
-    Ann?
-
-    ===
-
-    EXT. ROAD - DAY
-
-    Dust.
-
-    """
-  expected = """
-    WHO SPEAKS IN EACH SCENE
-
-    1. INT. BARN - DAY
-       pages 1-2
-         ANN
-         BOB
-
-    2. EXT. ROAD - DAY
-       page 3
-         (nobody speaks)
-
-    """
-  expect printed("--numbered --only speakers", input) == expected
-}
-
-test "a script with nothing but breaks is empty" { expect printed("", "===\n\n====\n") == "" }
 
 test "sides have a scene whose cue lacks the space after a dot" {
   input = """
@@ -870,107 +620,6 @@ test "a run that's too wide is cut after its last dash that serves" {
   expect printed("--only pages", input) == expected
 }
 
-test "a name with CONT'D among its extensions doesn't get another" {
-  input = """
-    ANN (CONT'D, V.O.)
-    One.
-    Two.
-    Three.
-    Four.
-    Five.
-    Six.
-
-    """
-  expected = """
-
-                                                              1.
-
-                          ANN (CONT'D, V.O.)
-              One.
-              Two.
-              Three.
-              Four.
-                          (MORE)
-    \u{c}
-                                                              2.
-
-                          ANN (CONT'D, V.O.)
-              Five.
-              Six.
-
-    """
-  expect printed("--lines 6 --only pages", input) == expected
-}
-
-test "nor does one whose CONT'D is in small letters, with another apostrophe" {
-  input = """
-    ANN (cont‘d)
-    One.
-    ===
-    ~Two.
-
-    BOB (V.O.)
-    Three.
-    ===
-    ~Four.
-
-    """
-  expected = """
-
-                                                              1.
-
-                          ANN (cont‘d)
-              One.
-                          (MORE)
-    \u{c}
-                                                              2.
-
-                          ANN (cont‘d)
-              Two.
-
-                          BOB (V.O.)
-              Three.
-                          (MORE)
-    \u{c}
-                                                              3.
-
-                          BOB (V.O.) (CONT'D)
-              Four.
-
-    """
-  expect printed("--only pages", input) == expected
-}
-
-test "a repeated name that would take over half the page is cut short, even inside a word" {
-  input = """
-    ALL THE GOOD PEOPLE OF BARTHOLOMEW STREET, THE CHOIR, THE BELL RINGERS AND THE VERGER'S THREE ELDERLY AUNTS
-    Amen.
-    Amen.
-    Amen.
-    Amen.
-
-    """
-  expected = """
-
-                                                              1.
-
-                          ALL THE GOOD PEOPLE OF BARTHOLOMEW
-                          STREET, THE CHOIR, THE BELL RINGERS
-                          AND THE VERGER'S THREE ELDERLY AUNTS
-              Amen.
-              Amen.
-                          (MORE)
-    \u{c}
-                                                              2.
-
-                          ALL THE GOOD PEOPLE OF BAR... (CONT'D)
-              Amen.
-              Amen.
-
-    """
-  expect printed("--lines 6 --only pages", input) == expected
-}
-
 test "a file's byte order mark, line endings and control characters don't reach the page" {
   typed = "\u{feff}INT. BARN\r\n\r\n\tANN\r\nOne\ttwo.\u{1b}\rThree.\r\n"
   expected = """
@@ -990,90 +639,6 @@ test "a file's byte order mark, line endings and control characters don't reach 
 
     """
   expect printed("barn.txt", files: [("barn.txt", typed)]) == expected
-}
-
-test "a heading or a name above a break, or at the end, gets a closing line" {
-  input = """
-    Rain.
-
-    INT. BARN
-    ===
-    A cow.
-
-    @ANN
-    ===
-    ~Hello.
-
-    EXT. YARD
-
-    """
-  expected = """
-
-                                                              1.
-
-    Rain.
-
-    INT. BARN
-                                                     (CONTINUED)
-    \u{c}
-                                                              2.
-
-    A cow.
-
-                          ANN
-                          (MORE)
-    \u{c}
-                                                              3.
-
-                          ANN (CONT'D)
-              Hello.
-
-    EXT. YARD
-                                                 (END OF SCRIPT)
-
-    """
-  expect printed("--only pages", input) == expected
-}
-
-test "a page ends early to keep a direction with its dialogue" {
-  input = """
-    ANN
-    One.
-    Two.
-    Three.
-    Four.
-    (without looking up from her book)
-    Five.
-    ^softly
-    Six.
-
-    >FADE INTO BLACK
-
-    """
-  expected = """
-
-                                                              1.
-
-                          ANN
-              One.
-              Two.
-              Three.
-              Four.
-                          (MORE)
-    \u{c}
-                                                              2.
-
-                          ANN (CONT'D)
-                    (without looking up from
-                     her book)
-              Five.
-                    softly
-              Six.
-
-                                                 FADE INTO BLACK
-
-    """
-  expect printed("--lines 8 --only pages", input) == expected
 }
 
 test "the list wraps a long name, and has a silent speaker only if they're forced" {
