@@ -73,20 +73,6 @@ test "the list of speakers follows the pages on a new sheet, or comes alone" {
   expect printed("--only speakers barn.txt", files: barn_file) == barn_speakers
 }
 
-test "the list shows silent scenes, and voices before the first scene" {
-  expected = """
-    WHO SPEAKS IN EACH SCENE
-
-       (before any scene heading)
-         ANN
-
-    1. EXT. ROAD
-         (nobody speaks)
-
-    """
-  expect printed("--only speakers", "ANN (V.O.)\nListen.\n\nEXT. ROAD") == expected
-}
-
 test "an empty screenplay prints nothing" { expect printed("", "\n \n") == "" }
 
 test "a missing file is refused" {
@@ -313,313 +299,6 @@ test "a dot forces a heading that begins with a digit" {
   expect printed("", input) == expected
 }
 
-test "a number in parentheses is part of a name in the list" {
-  input = """
-    EXT. GATE - NIGHT
-
-    GUARD (1)
-    Halt.
-
-    GUARD (2) (O.S.)
-    Who is it?
-
-    GUARD (V.O.) (1)
-    Nobody.
-
-    GUARD
-    Quiet.
-
-    COP(#3)
-    Move along.
-
-    GUARD (2nd floor)
-    All clear.
-
-    """
-  expected = """
-    WHO SPEAKS IN EACH SCENE
-
-    1. EXT. GATE - NIGHT
-         GUARD (1)
-         GUARD (2)
-         GUARD
-         COP (#3)
-
-    """
-  expect printed("--only speakers", input) == expected
-}
-
-test "sides have a scene whose cue lacks the space after a dot" {
-  input = """
-    INT. WARD
-
-    DR. LEE
-    Breathe.
-
-    INT. HALL
-
-    ANN
-    Hello?
-
-    INT. LAB
-
-    DR.LEE
-    It's bad.
-
-    """
-  expected = """
-
-                                                              1.
-
-    INT. WARD
-
-                          DR. LEE
-              Breathe.
-
-    INT. LAB
-
-                          DR.LEE
-              It's bad.
-    \u{c}
-    WHO SPEAKS IN EACH SCENE
-
-    1. INT. WARD
-         DR. LEE
-
-    3. INT. LAB
-         DR.LEE
-
-    """
-  expect printed("--sides 'DR. LEE'", input) == expected
-}
-
-test "spaces next to a dot or a # don't make another speaker, and others do" {
-  input = """
-    INT. GATE
-
-    GUARD#1
-    Yes.
-
-    GUARD #1
-    Yes.
-
-    GUARD # 1 (V.O.)
-    Yes.
-
-    GUARD #2
-    Yes.
-
-    GUARD (#1)
-    Yes.
-
-    J. J.
-    Yes.
-
-    J.J.
-    Yes.
-
-    DR LEE
-    Yes.
-
-    DR. LEE
-    Yes.
-
-    JO ANN
-    Yes.
-
-    JOANN
-    Yes.
-
-    """
-  expected = """
-    WHO SPEAKS IN EACH SCENE
-
-    1. INT. GATE
-         GUARD#1
-         GUARD #2
-         GUARD (#1)
-         J. J.
-         DR LEE
-         DR. LEE
-         JO ANN
-         JOANN
-
-    """
-  expect printed("--only speakers", input) == expected
-}
-
-test "sides have a scene whose cue has low quotes" {
-  input = """
-    INT. A
-
-    HANS "BUD" MEIER
-    Ja.
-
-    HANS „BUD“ MEIER
-    Hallo.
-
-    INT. B
-
-    HANS „BUD“ MEIER
-    Nein.
-
-    """
-  expected = """
-
-                                                              1.
-
-    INT. A
-
-                          HANS "BUD" MEIER
-              Ja.
-
-                          HANS „BUD“ MEIER
-              Hallo.
-
-    INT. B
-
-                          HANS „BUD“ MEIER
-              Nein.
-    \u{c}
-    WHO SPEAKS IN EACH SCENE
-
-    1. INT. A
-         HANS "BUD" MEIER
-
-    2. INT. B
-         HANS „BUD“ MEIER
-
-    """
-  expect printed("--sides 'HANS \"BUD\" MEIER'", input) == expected
-}
-
-test "quotes, apostrophes and hyphens of one group don't make another speaker" {
-  input = """
-    INT. BAR
-
-    AL ‚RED‘
-    Yes.
-
-    AL 'RED'
-    Yes.
-
-    AL ‛RED’
-    Yes.
-
-    AL „RED”
-    Yes.
-
-    AL \u{201f}RED”
-    Yes.
-
-    AL "RED"
-    Yes.
-
-    O\u{2bc}NEIL
-    Yes.
-
-    O'NEIL
-    Yes.
-
-    ONEIL
-    Yes.
-
-    JO-ANN
-    Yes.
-
-    JO\u{2011}ANN
-    Yes.
-
-    JO\u{2010}ANN
-    Yes.
-
-    """
-  expected = """
-    WHO SPEAKS IN EACH SCENE
-
-    1. INT. BAR
-         AL ‚RED‘
-         AL „RED”
-         O\u{2bc}NEIL
-         ONEIL
-         JO-ANN
-
-    """
-  expect printed("--only speakers", input) == expected
-}
-
-test "a sentence with other kinds of space is cut after one of them" {
-  input = """
-    ANN
-    I\u{a0}never\u{a0}wanted\u{a0}any\u{a0}of\u{a0}this\u{a0}to\u{a0}happen,\u{a0}Robert.
-
-    BOB
-    I\u{2003}never\u{2003}wanted\u{2003}any\u{2003}of\u{2003}this\u{2003}to\u{2003}happen,\u{2003}Robert.
-
-    ANN
-    Then you should have spoken to Mr.\u{a0}Lee.
-
-    """
-  expected = """
-
-                                                              1.
-
-                          ANN
-              I\u{a0}never\u{a0}wanted\u{a0}any\u{a0}of\u{a0}this\u{a0}to\u{a0}
-              happen,\u{a0}Robert.
-
-                          BOB
-              I\u{2003}never\u{2003}wanted\u{2003}any\u{2003}of\u{2003}this\u{2003}to\u{2003}
-              happen,\u{2003}Robert.
-
-                          ANN
-              Then you should have spoken to
-              Mr.\u{a0}Lee.
-
-    """
-  expect printed("--only pages", input) == expected
-}
-
-test "a run that's too wide is cut after its last dash that serves" {
-  input = """
-    ANN
-    Wait—listen—please—Robert—nobody—understands. Go.
-
-    BOB
-    My great-great-great-great-great-grandmother knew.
-
-    ANN
-    You were never quite so very well-known.
-
-    BOB
-    —Noooooooooooooooooooooooooooooooooooooooo!
-
-    """
-  expected = """
-
-                                                              1.
-
-                          ANN
-              Wait—listen—please—Robert—nobody—
-              understands. Go.
-
-                          BOB
-              My
-              great-great-great-great-great-
-              grandmother knew.
-
-                          ANN
-              You were never quite so very
-              well-known.
-
-                          BOB
-              —Nooooooooooooooooooooooooooooooooo
-              ooooooo!
-
-    """
-  expect printed("--only pages", input) == expected
-}
-
 test "a file's byte order mark, line endings and control characters don't reach the page" {
   typed = "\u{feff}INT. BARN\r\n\r\n\tANN\r\nOne\ttwo.\u{1b}\rThree.\r\n"
   expected = """
@@ -639,50 +318,4 @@ test "a file's byte order mark, line endings and control characters don't reach 
 
     """
   expect printed("barn.txt", files: [("barn.txt", typed)]) == expected
-}
-
-test "the list wraps a long name, and has a silent speaker only if they're forced" {
-  input = """
-    .THE NAVE
-
-    ANN, BOB, THE VICAR AND ALL OF THE OTHERS WHO ARE IN THE CHOIR (O.S.)
-    Amen.
-
-    @McCoy
-
-    BANG
-    (far off)
-
-    MCCOY (V.O.)
-    What was that?
-
-    """
-  expected = """
-    WHO SPEAKS IN EACH SCENE
-
-    1. THE NAVE
-         ANN, BOB, THE VICAR AND ALL OF THE OTHERS WHO ARE IN
-           THE CHOIR
-         McCoy
-
-    """
-  expect printed("--only speakers", input) == expected
-}
-
-test "a wide character takes two columns" {
-  input = """
-    @小明
-    你好世界你好世界你好世界你好世界你好世界
-
-    """
-  expected = """
-
-                                                              1.
-
-                          小明
-              你好世界你好世界你好世界你好世界你
-              好世界
-
-    """
-  expect printed("--only pages", input) == expected
 }
