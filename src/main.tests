@@ -1,7 +1,25 @@
-// These tests run the real main on a simulated machine.
+// Runs the real main on a simulated machine. The tests here are of its input, its output and its
+// exit codes, and command/ has a file of tests for each feature.
 import server/scenarios { CommandResult, run_command, start_command }
 
 with scenarios
+
+// Runs the command once, on a new machine that has just `files`.
+pub fn run(arguments: Str, input: Str = "", files: [(Str, [u8])] = []) -> CommandResult {
+  var outcome: CommandResult? = none
+  scenarios.run(main, autostart: false, files: files, () => {
+    outcome = run_command(arguments, input)
+  })
+
+  outcome else panic("the command wasn't run")
+}
+
+// Returns what the command prints. It has to succeed, with nothing on standard error.
+pub fn printed(arguments: Str, input: Str = "", files: [(Str, [u8])] = []) -> Text {
+  outcome = run(arguments, input, files)
+  expect (outcome.exit_code, outcome.stderr) == (0, "")
+  outcome.stdout
+}
 
 const barn = """
   INT. BARN - DAY
@@ -45,23 +63,6 @@ const barn_speakers = """
 
   """
 
-// Runs the command once, on a new machine that has just `files`.
-pub fn run(arguments: Str, input: Str = "", files: [(Str, [u8])] = []) -> CommandResult {
-  var outcome: CommandResult? = none
-  scenarios.run(main, autostart: false, files: files, () => {
-    outcome = run_command(arguments, input)
-  })
-
-  outcome else panic("the command wasn't run")
-}
-
-// Returns what the command prints. It has to succeed, with nothing on standard error.
-pub fn printed(arguments: Str, input: Str = "", files: [(Str, [u8])] = []) -> Text {
-  outcome = run(arguments, input, files)
-  expect (outcome.exit_code, outcome.stderr) == (0, "")
-  outcome.stdout
-}
-
 test "prints pages from a file or from standard input" {
   expect printed("--only pages --lines 7 barn.txt", files: barn_file) == barn_pages
   expect printed("--only pages --lines 7", barn) == barn_pages
@@ -74,6 +75,27 @@ test "the list of speakers follows the pages on a new sheet, or comes alone" {
 }
 
 test "an empty screenplay prints nothing" { expect printed("", "\n \n") == "" }
+
+test "a file's byte order mark, line endings and control characters don't reach the page" {
+  typed = "\u{feff}INT. BARN\r\n\r\n\tANN\r\nOne\ttwo.\u{1b}\rThree.\r\n"
+  expected = """
+
+                                                              1.
+
+    INT. BARN
+
+                          ANN
+              One two.\u{fffd}
+              Three.
+    \u{c}
+    WHO SPEAKS IN EACH SCENE
+
+    1. INT. BARN
+         ANN
+
+    """
+  expect printed("barn.txt", files: [("barn.txt", typed)]) == expected
+}
 
 test "a missing file is refused" {
   name = each("x", "missing.txt")
@@ -105,217 +127,4 @@ test "a reader that goes away ends the tool with 141" {
     process.close_output()
     expect process.wait_for_exit(1m) == 141
   })
-}
-
-test "a heading right below capitals opens a scene" {
-  input = """
-    ACT ONE
-    INT. BARN - DAY
-
-    ANN
-    Hello.
-
-    """
-  expected = """
-
-                                                              1.
-
-    ACT ONE
-
-    INT. BARN - DAY
-
-                          ANN
-              Hello.
-    \u{c}
-    WHO SPEAKS IN EACH SCENE
-
-    1. INT. BARN - DAY
-         ANN
-
-    """
-  expect printed("", input) == expected
-}
-
-test "headings and transitions need no blank line above them" {
-  input = """
-    BLACK SCREEN
-    FADE IN:
-
-    INT. BARN - DAY
-
-    ANN
-    Come outside.
-    CUT TO:
-    EXT. YARD - DAY
-    BOB
-    Here I am.
-    INT. SHED - DAY
-    A rake falls.
-
-    """
-  expected = """
-
-                                                              1.
-
-    BLACK SCREEN
-
-    FADE IN:
-
-    INT. BARN - DAY
-
-                          ANN
-              Come outside.
-
-                                                         CUT TO:
-
-    EXT. YARD - DAY
-
-                          BOB
-              Here I am.
-
-    INT. SHED - DAY
-
-    A rake falls.
-    \u{c}
-    WHO SPEAKS IN EACH SCENE
-
-    1. INT. BARN - DAY
-         ANN
-
-    2. EXT. YARD - DAY
-         BOB
-
-    3. INT. SHED - DAY
-         (nobody speaks)
-
-    """
-  expect printed("", input) == expected
-}
-
-test "a line that looks like a heading or a transition is spoken if it's marked" {
-  input = """
-    INT. OFFICE - DAY
-
-    ANN
-    (reading)
-    ~INT. BARN. Night.
-    ~CUT TO:
-    INTERESTING start.
-    Ext. 204 wants you.
-
-    SILENCE
-    (a long one)
-    EXT. ROOF - DAY
-
-    Wind.
-
-    """
-  expected = """
-
-                                                              1.
-
-    INT. OFFICE - DAY
-
-                          ANN
-                    (reading)
-              INT. BARN. Night.
-              CUT TO:
-              INTERESTING start.
-              Ext. 204 wants you.
-
-    SILENCE
-    (a long one)
-
-    EXT. ROOF - DAY
-
-    Wind.
-    \u{c}
-    WHO SPEAKS IN EACH SCENE
-
-    1. INT. OFFICE - DAY
-         ANN
-
-    2. EXT. ROOF - DAY
-         (nobody speaks)
-
-    """
-  expect printed("", input) == expected
-}
-
-test "a dot forces a heading that begins with a digit" {
-  input = """
-    .221B BAKER STREET
-
-    ANN
-    .45 ACP
-
-    .22 shells litter the floor.
-
-    ! .38 SPECIAL
-
-    .10 YEARS LATER
-    The room is empty.
-
-    .1984
-
-    BOB
-    Anyone home?
-
-    """
-  expected = """
-
-                                                              1.
-
-    221B BAKER STREET
-
-                          ANN
-              .45 ACP
-
-    .22 shells litter the floor.
-
-    .38 SPECIAL
-
-    10 YEARS LATER
-
-    The room is empty.
-
-    1984
-
-                          BOB
-              Anyone home?
-    \u{c}
-    WHO SPEAKS IN EACH SCENE
-
-    1. 221B BAKER STREET
-         ANN
-
-    2. 10 YEARS LATER
-         (nobody speaks)
-
-    3. 1984
-         BOB
-
-    """
-  expect printed("", input) == expected
-}
-
-test "a file's byte order mark, line endings and control characters don't reach the page" {
-  typed = "\u{feff}INT. BARN\r\n\r\n\tANN\r\nOne\ttwo.\u{1b}\rThree.\r\n"
-  expected = """
-
-                                                              1.
-
-    INT. BARN
-
-                          ANN
-              One two.\u{fffd}
-              Three.
-    \u{c}
-    WHO SPEAKS IN EACH SCENE
-
-    1. INT. BARN
-         ANN
-
-    """
-  expect printed("barn.txt", files: [("barn.txt", typed)]) == expected
 }
