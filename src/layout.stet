@@ -2,6 +2,7 @@
 part proofs/layout
 
 import unicode
+import ./scenes { Kept, is_kept }
 import ./script { Line, is_single_line }
 import ./shapes { Kind }
 import ./wrapping { words, words_in_column }
@@ -42,12 +43,12 @@ spec fn if_spoken(kind: Kind, texts: [[u8]]) -> [[u8]] {
   if kind == :dialogue { texts } else { [] }
 }
 
-pub spec fn kept_lines(lines: [Line], kept: Set<Int>) -> [Line] {
-  lines.filter(line => kept.has(line.scene))
+pub spec fn kept_lines(lines: [Line], kept: Kept) -> [Line] {
+  lines.filter(line => is_kept(line.scene, kept))
 }
 
-pub spec fn kept_rows(rows: [Row], kept: Set<Int>) -> [Row] {
-  rows.filter(row => kept.has(row.scene))
+pub spec fn kept_rows(rows: [Row], kept: Kept) -> [Row] {
+  rows.filter(row => is_kept(row.scene, kept))
 }
 
 // A word, with the kind of line that it's in, the name that it's spoken under and its scene.

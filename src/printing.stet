@@ -3,7 +3,7 @@ part proofs/printing
 
 import ./layout { Row }
 import ./pages { Footer, Height, Page, Span }
-import ./scenes { Breakdown, Scene }
+import ./scenes { Breakdown, Kept, Scene, is_kept, scenes_to_keep }
 import ./script { Line, is_single_line }
 import ./sides
 import ./wrapping { words }
@@ -15,17 +15,6 @@ pub type Part = pages | speakers
 
 // The pages to give in the list, by scene. It's empty unless the scenes are numbered.
 type Spans = Map<Int, Span>
-
-// The scenes to print.
-type Kept = everything | sides(Set<Int>)
-
-spec fn is_kept(scene: Int, kept: Kept) -> Bool {
-  if kept is :sides(numbers) { numbers.has(scene) } else { true }
-}
-
-spec fn kept_lines(lines: [Line], kept: Kept) -> [Line] {
-  if kept is :sides(numbers) { layout.kept_lines(lines, numbers) } else { lines }
-}
 
 spec fn text_of(lines: [[u8]]) -> [u8] { lines.flat_map(line => line + ['\n']) }
 
@@ -163,7 +152,8 @@ pub fn screenplay(
 
   // Every spoken word is printed once, in order, and nothing else is printed as dialogue.
   claim if succeeds and only == :pages and not has_lookalike(typed, height, is_numbered) {
-    read_aloud(result) == layout.spoken_in_lines(kept_lines(typed, scenes_to_keep(typed, names)))
+    read_aloud(result)
+      == layout.spoken_in_lines(layout.kept_lines(typed, scenes_to_keep(typed, names)))
   }
 
   // Nothing is printed but the pages and the list.
@@ -196,46 +186,18 @@ pub fn screenplay(
   }
 }
 
-fn scenes_to_keep(lines: [Line], names: [Text]) -> Kept {
-  // Sides have each scene in which one of the names speaks, and no other.
-  claim if succeeds and not names.is_empty() {
-    every scene: Int {
-      is_kept(scene, result) == any line in lines {
-        line.scene == scene and any name in names { scenes.is_cue_for(line, name) }
-      }
-    }
-  }
-
-  claim if names.is_empty() { succeeds and result is :everything }
-
-  if names.is_empty() { :everything } else { :sides(scenes.spoken_in(lines, names)) }
-}
-
-fn Kept.has(self, scene: Int) -> Bool {
-  match self {
-    :everything => true
-    :sides(numbers) => numbers.has(scene)
-  }
-}
-
 // This takes the pages so that their memory is free before the list is made.
 fn script_pages(take whole: List<Page>, kept: Kept) -> Text {
-  claim match kept {
-    :everything => result == text_of(sheets(whole))
-    :sides(numbers) => result == text_of(sheets(sides.keep_scenes(whole, numbers)))
-  }
+  claim result
+    == text_of(sheets(if kept is :everything { whole } else { sides.keep_scenes(whole, kept) }))
 
   claim if every page in whole { is_legible(page) } {
-    rows = whole.flat_map(page => page.rows)
-    read_aloud(result) == layout.spoken_in_rows(
-      if kept is :sides(numbers) { layout.kept_rows(rows, numbers) } else { rows }
-    )
+    read_aloud(result)
+      == layout.spoken_in_rows(layout.kept_rows(whole.flat_map(page => page.rows), kept))
   }
 
-  match kept {
-    :everything => pages_text(whole)
-    :sides(numbers) => pages_text(sides.keep_scenes(whole, numbers))
-  }
+  // With nothing to take out, there's no need to copy the pages.
+  if kept is :everything { pages_text(whole) } else { pages_text(sides.keep_scenes(whole, kept)) }
 }
 
 fn pages_text(all: [Page]) -> Text {
@@ -269,7 +231,7 @@ fn typeset(lines: [Line], height: Height, is_numbered: Bool) -> List<Page> {
   claim layout.spoken_in_rows(result.flat_map(page => page.rows)) == layout.spoken_in_lines(lines)
 
   // The same goes for any choice of scenes.
-  claim every kept: Set<Int> {
+  claim every kept: Kept {
     layout.spoken_in_rows(layout.kept_rows(result.flat_map(page => page.rows), kept))
       == layout.spoken_in_lines(layout.kept_lines(lines, kept))
   } by {

@@ -90,9 +90,39 @@ fn speakers_until_heading(lines: [Line]) -> List<Text> {
   names
 }
 
+// The scenes to print: the whole script, or just those that have these numbers.
+pub type Kept = everything | sides(Set<Int>)
+
+pub spec fn is_kept(scene: Int, kept: Kept) -> Bool {
+  if kept is :sides(numbers) { numbers.has(scene) } else { true }
+}
+
+pub fn Kept.has(self, scene: Int) -> Bool {
+  match self {
+    :everything => true
+    :sides(numbers) => numbers.has(scene)
+  }
+}
+
 // Whether `line` is a cue for the person whom the list would call `name`.
 pub spec fn is_cue_for(line: Line, name: Str) -> Bool {
   line.kind == :speaker and is_same_person(name_in(line), as_listed(name))
+}
+
+// Returns the scenes in which any of `names` speaks, or the whole script if there are no names.
+pub fn scenes_to_keep(lines: [Line], names: [Text]) -> Kept {
+  // Sides have each scene in which one of the names speaks, and no other.
+  claim if succeeds and not names.is_empty() {
+    every scene: Int {
+      is_kept(scene, result) == any line in lines {
+        line.scene == scene and any name in names { is_cue_for(line, name) }
+      }
+    }
+  }
+
+  claim if names.is_empty() { succeeds and result is :everything }
+
+  if names.is_empty() { :everything } else { :sides(spoken_in(lines, names)) }
 }
 
 // Returns the numbers of the scenes in which any of `names` speaks.

@@ -1,6 +1,7 @@
 // Takes the other scenes out of the script's pages, to leave an actor's sides.
 import ./layout { Row, kept_rows }
 import ./pages { Footer, Page }
+import ./scenes { Kept, is_kept }
 
 // Each row of some pages, with the number of the page that it's on.
 spec fn placed_rows(all: [Page]) -> [(Int, Row)] {
@@ -9,11 +10,11 @@ spec fn placed_rows(all: [Page]) -> [(Int, Row)] {
 
 spec fn placed_on(number: Int, rows: [Row]) -> [(Int, Row)] { rows.map(row => (number, row)) }
 
-spec fn kept_places(places: [(Int, Row)], kept: Set<Int>) -> [(Int, Row)] {
-  places.filter(((_, row)) => kept.has(row.scene))
+spec fn kept_places(places: [(Int, Row)], kept: Kept) -> [(Int, Row)] {
+  places.filter(((_, row)) => is_kept(row.scene, kept))
 }
 
-proof fn kept_rows_keep_their_page(number: Int, rows: [Row], kept: Set<Int>) {
+proof fn kept_rows_keep_their_page(number: Int, rows: [Row], kept: Kept) {
   claim placed_on(number, kept_rows(rows, kept)) == kept_places(placed_on(number, rows), kept)
   decreases rows.size
 
@@ -23,21 +24,21 @@ proof fn kept_rows_keep_their_page(number: Int, rows: [Row], kept: Set<Int>) {
 }
 
 // Whether `part` has the kept rows of `page`, and just what belongs above and below them.
-spec fn is_left_of(part: Page, page: Page, kept: Set<Int>) -> Bool {
+spec fn is_left_of(part: Page, page: Page, kept: Kept) -> Bool {
   top = page.rows.first() else return false
   bottom = page.rows.last() else return false
   closing = if pages.rows_end_on_label(part) { some(Footer.end_of_scene) } else { none }
   part.number == page.number
     and part.rows == kept_rows(page.rows, kept)
-    and (if kept.has(top.scene) {
+    and (if is_kept(top.scene, kept) {
       part.repeated_name == page.repeated_name
     } else {
       part.repeated_name.is_empty()
     })
-    and part.footer == if kept.has(bottom.scene) { page.footer } else { closing }
+    and part.footer == if is_kept(bottom.scene, kept) { page.footer } else { closing }
 }
 
-pub fn keep_scenes(whole: [Page], kept: Set<Int>) -> List<Page> {
+pub fn keep_scenes(whole: [Page], kept: Kept) -> List<Page> {
   // Every row of a kept scene is here once, in order, with its page's number, and no other row is.
   claim placed_rows(result) == kept_places(placed_rows(whole), kept)
   claim result.flat_map(page => page.rows) == kept_rows(whole.flat_map(page => page.rows), kept)
@@ -67,7 +68,7 @@ pub fn keep_scenes(whole: [Page], kept: Set<Int>) -> List<Page> {
   left
 }
 
-fn what_is_left(page: Page, kept: Set<Int>) -> Page? {
+fn what_is_left(page: Page, kept: Kept) -> Page? {
   claim match result {
     some(part) => part.rows.size > 0
       and is_left_of(part, page, kept)

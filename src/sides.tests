@@ -3,7 +3,7 @@ import ./script
 // Shows each page as its number and its lines with a bar between them, leaving out the blank ones.
 fn left(text: Str, kept: [Int], height: pages.Height = 6) -> List<Text> {
   whole = pages.paginate(layout.lay_out(script.parse(text)), height)
-  keep_scenes(whole, Set.of(kept)).map(page => {
+  keep_scenes(whole, :sides(Set.of(kept))).map(page => {
     var lines = page.repeated_name + page.rows.map(row => "{row.text}")
     if page.footer is some(footer) { lines.push(footer.text) }
     "{page.number}: {lines.join("|")}"

@@ -1,17 +1,17 @@
 // Facts about what's spoken in just some of the scenes, and about where the breaks are.
 part of layout
 
-spec fn spoken_in_scenes(all: [Word], kept: Set<Int>) -> [[u8]] {
-  all.flat_map(word => if word.kind == :dialogue and kept.has(word.scene) {
+spec fn spoken_in_scenes(all: [Word], kept: Kept) -> [[u8]] {
+  all.flat_map(word => if word.kind == :dialogue and is_kept(word.scene, kept) {
     [word.text]
   } else {
     []
   })
 }
 
-proof fn words_share_a_scene(kind: Kind, speaker: Str?, scene: Int, texts: [[u8]], kept: Set<Int>) {
+proof fn words_share_a_scene(kind: Kind, speaker: Str?, scene: Int, texts: [[u8]], kept: Kept) {
   claim spoken_in_scenes(as_words(kind, speaker, scene, texts), kept)
-    == if kept.has(scene) { if_spoken(kind, texts) } else { [] }
+    == if is_kept(scene, kept) { if_spoken(kind, texts) } else { [] }
   decreases texts.size
 
   if texts.size > 0 {
@@ -19,7 +19,7 @@ proof fn words_share_a_scene(kind: Kind, speaker: Str?, scene: Int, texts: [[u8]
   }
 }
 
-proof fn kept_rows_say(rows: [Row], kept: Set<Int>) {
+proof fn kept_rows_say(rows: [Row], kept: Kept) {
   claim spoken_in_rows(kept_rows(rows, kept)) == spoken_in_scenes(words_in_rows(rows), kept)
   decreases rows.size
 
@@ -29,7 +29,7 @@ proof fn kept_rows_say(rows: [Row], kept: Set<Int>) {
   }
 }
 
-proof fn kept_lines_say(lines: [Line], is_numbered: Bool, kept: Set<Int>) {
+proof fn kept_lines_say(lines: [Line], is_numbered: Bool, kept: Kept) {
   claim spoken_in_lines(kept_lines(lines, kept))
     == spoken_in_scenes(words_in_lines(lines, is_numbered), kept)
   decreases lines.size
@@ -40,12 +40,7 @@ proof fn kept_lines_say(lines: [Line], is_numbered: Bool, kept: Set<Int>) {
   }
 }
 
-pub proof fn kept_scenes_say_the_same(
-  rows: [Row],
-  lines: [Line],
-  is_numbered: Bool,
-  kept: Set<Int>,
-) {
+pub proof fn kept_scenes_say_the_same(rows: [Row], lines: [Line], is_numbered: Bool, kept: Kept) {
   require words_in_rows(rows) == words_in_lines(lines, is_numbered)
   claim spoken_in_rows(kept_rows(rows, kept)) == spoken_in_lines(kept_lines(lines, kept))
 
