@@ -19,6 +19,9 @@ pub data Page { number: Int, repeated_name: List<Text>, rows: List<Row>, footer:
 // The numbers of the first and last pages that hold any of a scene.
 pub data Span { first: Int, last: Int }
 
+// Where each scene is, by its number.
+pub type Spans = Map<Int, Span>
+
 // The ways in which a page could end, from worst to best.
 type Ending = inside_label | after_label | after_direction | strands_a_row | clean
 
@@ -337,17 +340,16 @@ spec fn span_of(pages: [Page], scene: Int) -> Span? {
   Span { first: first.number, last: last.number }
 }
 
-// Returns where each scene is, by its number.
-pub fn scene_spans(pages: [Page]) -> Map<Int, Span> {
+pub fn scene_spans(pages: [Page]) -> Spans {
   claim every scene: Int { result.get(scene) == span_of(pages, scene) }
 
-  var spans = Map<Int, Span>()
+  var spans = Spans()
   for page in pages { extend_spans(edit spans, page) }
 
   spans
 }
 
-fn extend_spans(edit spans: Map<Int, Span>, page: Page) {
+fn extend_spans(edit spans: Spans, page: Page) {
   claim every scene: Int {
     before = (old spans).get(scene)
     spans.get(scene)

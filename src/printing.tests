@@ -2,10 +2,7 @@
 import unicode
 import ./decoding
 import ./drafts { Column, Draft, Paragraph, Word }
-
-type PageHeight = Int where 6 <= it <= 55
-
-fn indent_of(line: Str) -> Int { line.size - line.trim_start().size }
+import ./printouts { PageHeight, indent_of, list_entries, opens_scene, read_places }
 
 fn column_of(line: Str) -> Column {
   match indent_of(line) {
@@ -54,8 +51,6 @@ fn without_numbers(printed: Str, draft: Draft) -> Text {
   expect scene == draft.scenes.size - 1
   plain
 }
-
-fn opens_scene(line: Str) -> Bool { line.starts_with("INT. ") or line == "THE BARN" }
 
 fn check_pages(printed: Str, draft: Draft, height: PageHeight) {
   var seen = List<Word>(), said_more = false
@@ -122,82 +117,6 @@ test "what's on each side of a break is paged as if it were a script of its own"
   expect page_bodies("{above}===\n{below}", height)
     == page_bodies(above, height).map(page => page.replace(stops, goes_on))
       + page_bodies(below, height)
-}
-
-test "the printed list has each scene, with just its speakers" (paragraphs: List<Paragraph>) {
-  draft = Draft(paragraphs)
-  if draft.words.is_empty() { return }
-  var expected: List<Text> = ["WHO SPEAKS IN EACH SCENE"]
-  for number, scene in draft.scenes {
-    if number == 0 and scene.speakers.is_empty() and draft.scenes.size > 1 { continue }
-    heading = if number == 0 { "(before any scene heading)" } else { "{number}. {scene.heading}" }
-    names = if scene.speakers.is_empty() { "(nobody speaks)" } else { scene.speakers.join("|") }
-    expected.push("{heading}|{names}")
-  }
-
-  name_indent = "{draft.scenes.size - 1}. ".size + 2
-  printed = screenplay(draft.text, 55, :speakers)
-  var entries: List<Text> = [""]
-  for line in printed.lines() {
-    if line.is_empty() { entries.push("") }
-    edit entry = entries[entries.size - 1]
-    if not entry.is_empty() {
-      entry += if indent_of(line) == name_indent { "|" } else { " " }
-    }
-
-    entry += line.trim()
-  }
-
-  expect entries == expected
-}
-
-// A printed line that isn't a page's number. A footer counts as in the scene of the row above it,
-// and a repeated name as in that of the speech below.
-data Placed { page: Int, scene: Int, text: Text }
-
-fn read_places(printed: Str) -> List<Placed> {
-  var placed = List<Placed>(), scene = 0
-  for index, page in printed.split('\u{c}').list() {
-    lines = page.lines()[3..]
-    for at, text in lines {
-      // The blank line above a heading goes with that heading.
-      if text.is_empty() or at == 0 {
-        first = if text.is_empty() { lines[at + 1] } else { text }
-        if opens_scene(first.trim_prefix("{scene + 1}. ")) { scene += 1 }
-      }
-
-      placed.push(Placed { page: index + 1, scene, text })
-    }
-  }
-
-  placed
-}
-
-test "the numbered list has each scene's pages, and is otherwise the same" (
-  paragraphs: List<Paragraph>,
-  height: PageHeight,
-) {
-  draft = Draft(paragraphs)
-  if draft.words.is_empty() { return }
-  placed = read_places(screenplay(draft.text, height, :pages, is_numbered: true))
-  margin = " ".repeat("{draft.scenes.size - 1}. ".size)
-  entries = list_entries(screenplay(draft.text, height, :speakers))
-  var expected = "WHO SPEAKS IN EACH SCENE\n"
-  for (scene, entry) in entries {
-    numbers = placed.filter(line => line.scene == scene).map(line => line.page)
-    (first, last) = (numbers[0], numbers[numbers.size - 1])
-    row = if first == last { "page {first}" } else { "pages {first}-{last}" }
-    (heading, some(names)) = entry.cut_text("\n{margin}  ") else panic("an entry has no names")
-    expected += "\n{heading}\n{margin}{row}\n{margin}  {names}\n"
-  }
-
-  expect screenplay(draft.text, height, :speakers, is_numbered: true) == expected
-}
-
-// Returns each entry of a printed list, with its scene's number.
-fn list_entries(printed: Str) -> List<(Int, Text)> {
-  entries = printed.trim_end().split_text("\n\n").list()[1..]
-  entries.map(entry => (entry.trim_start().cut('.').0.to_int() else 0, "{entry}"))
 }
 
 // Makes sides as a person would, with scissors, from the whole script as it's printed.
@@ -286,30 +205,6 @@ test "a transition that starts in the dialogue column doesn't disturb the speech
   printed = screenplay("ANN\nHello.\n\n>{transition}", 55, :pages)
   expect printed.lines()[3..].map(line => (indent_of(line), "{line.trim()}"))
     == [(22, "ANN"), (10, "Hello."), (0, ""), (10, transition)]
-}
-
-test "a name that wraps in the list doesn't pass for two speakers" {
-  name = "ANN, BOB, THE VICAR AND ALL OF THE OTHERS WHO ARE IN THE CHOIR"
-  expect screenplay(".A\n{name}\nAmen.\n\nCY\nAmen.", 55, :speakers).lines()[3..]
-    == ["     ANN, BOB, THE VICAR AND ALL OF THE OTHERS WHO ARE IN", "       THE CHOIR", "     CY"]
-}
-
-type NameLength = Int where 1 <= it <= 40
-
-test "each name in the list can be told from the next, however long" (lengths: List<NameLength>) {
-  names = List.filled_by(lengths.size, at => "N{at}" + " AND CO".repeat(lengths[at]))
-  text = ".A\n@ANN\n" + names.map(name => "@{name}\n").join("")
-  rows = screenplay(text, 55, :speakers).lines()[3..]
-  var seen = List<Text>()
-  for row in rows {
-    if indent_of(row) == indent_of(rows[0]) {
-      seen.push(row.trim())
-    } else {
-      seen[seen.size - 1] += " {row.trim()}"
-    }
-  }
-
-  expect seen[1..] == names and rows.all(row => row.size <= 60)
 }
 
 test "a numbered heading wraps in what its number leaves, and lines up under itself" {
