@@ -1,17 +1,5 @@
 // Facts about what a reader finds in the dialogue column of the printed pages.
-part of printing
-
-// Whether a reader can tell from its printed line if `row` is dialogue.
-spec fn reads_true(row: Row) -> Bool {
-  layout.is_in_column(row)
-    and not passes_for_dialogue(row)
-    and is_single_line(row.text, row.speaker)
-}
-
-spec fn is_legible(page: Page) -> Bool {
-  (every row in page.rows { reads_true(row) })
-    and every name in page.repeated_name { not name.has('\n') }
-}
+part of sheets
 
 // Whether `lines` have no line endings in them, and have just `spoken` in the dialogue column.
 spec fn say(lines: [[u8]], spoken: [[u8]]) -> Bool {
@@ -93,7 +81,7 @@ proof fn header_is_silent(number: Int) {
 
 proof fn sheets_say(all: [Page]) {
   require every page in all { is_legible(page) }
-  claim say(sheets(all), layout.spoken_in_rows(all.flat_map(page => page.rows)))
+  claim say(sheet_lines(all), layout.spoken_in_rows(all.flat_map(page => page.rows)))
   decreases all.size
 
   if all.last() is some(last) {
@@ -107,9 +95,10 @@ proof fn sheets_say(all: [Page]) {
 
 proof fn sheets_read_back(all: [Page]) {
   require every page in all { is_legible(page) }
-  claim read_aloud(text_of(sheets(all))) == layout.spoken_in_rows(all.flat_map(page => page.rows))
+  claim read_aloud(text_of(sheet_lines(all)))
+    == layout.spoken_in_rows(all.flat_map(page => page.rows))
 
   sheets_say(all)
-  text_has_its_lines(sheets(all), [])
+  text_has_its_lines(sheet_lines(all), [])
   blank_text_is_silent()
 }
