@@ -116,9 +116,6 @@ pub fn lay_out(lines: [Line], is_numbered: Bool = false) -> List<Row> {
   // Every word of every kind of line is in the rows once, in order.
   claim words_in_rows(result) == words_in_lines(lines, is_numbered)
 
-  // Everything that's spoken is in the rows once, in order.
-  claim spoken_in_rows(result) == spoken_in_lines(lines)
-
   // Dialogue can be told by its column, and each row is a single line.
   claim every row in result { is_in_column(row) }
   claim if every line in lines { is_single_line(line.text, line.speaker) } {
@@ -158,7 +155,6 @@ pub fn lay_out(lines: [Line], is_numbered: Bool = false) -> List<Row> {
 
 fn rows_of(line: Line, is_numbered: Bool) -> List<Row> {
   claim words_in_rows(result) == words_in_line(line, is_numbered)
-  claim spoken_in_rows(result) == if_spoken(line.kind, words_in_column(line.text, 35))
   claim every row in result { row.kind == line.kind and row.speaker == line.speaker }
   claim if shapes.begins_with_word(line.text) { result.size > 0 }
   claim every row in result {
@@ -183,7 +179,6 @@ fn rows_of(line: Line, is_numbered: Bool) -> List<Row> {
   for at, text in texts {
     invariant words_in_rows(rows)
       == as_words(line.kind, line.speaker, line.scene, texts[..at].flat_map(row => words(row)))
-    invariant spoken_in_rows(rows) == if_spoken(line.kind, texts[..at].flat_map(row => words(row)))
 
     rows.push(Row {
       kind: line.kind,

@@ -13,6 +13,7 @@ import ./speaker_list { list_text, listing, visible }
 
 pub type Part = pages | speakers
 
+// Whether something other than dialogue starts in the dialogue column.
 spec fn has_lookalike(lines: [Line], height: Height, is_numbered: Bool) -> Bool {
   lines.size <= 1 << 48
     and script.all_begin_with_words(lines)
@@ -43,6 +44,9 @@ pub fn screenplay(
   claim if succeeds and only == :pages and not has_lookalike(typed, height, is_numbered) {
     read_aloud(result)
       == layout.spoken_in_lines(layout.kept_lines(typed, scenes_to_keep(typed, names)))
+  } by {
+    rows = typeset(typed, height, is_numbered).flat_map(page => page.rows)
+    layout.kept_scenes_say_the_same(rows, typed, is_numbered, scenes_to_keep(typed, names))
   }
 
   // Nothing is printed but the pages and the list.
@@ -79,20 +83,9 @@ fn typeset(lines: [Line], height: Height, is_numbered: Bool) -> List<Page> {
   proved require script.all_begin_with_words(lines), script.are_speeches_apart(lines)
   claim result == pages.paginate(layout.lay_out(lines, is_numbered), height)
 
-  // Every word is on the pages once, in order, with its own kind and speaker.
+  // Every word is on the pages once, in order, with its own kind, speaker and scene.
   claim layout.words_in_rows(result.flat_map(page => page.rows))
     == layout.words_in_lines(lines, is_numbered)
-
-  // Everything that's spoken is on the pages once, in order.
-  claim layout.spoken_in_rows(result.flat_map(page => page.rows)) == layout.spoken_in_lines(lines)
-
-  // The same goes for any choice of scenes.
-  claim every kept: Kept {
-    layout.spoken_in_rows(layout.kept_rows(result.flat_map(page => page.rows), kept))
-      == layout.spoken_in_lines(layout.kept_lines(lines, kept))
-  } by {
-    layout.kept_scenes_say_the_same(result.flat_map(page => page.rows), lines, is_numbered, kept)
-  }
 
   // The words that are typed before a break never share a page with those after it.
   claim every place in layout.breaks_in_lines(lines, is_numbered) {

@@ -40,6 +40,8 @@ proof fn kept_lines_say(lines: [Line], is_numbered: Bool, kept: Kept) {
   }
 }
 
+// If the rows have all the words of the lines, they have the spoken ones, in any choice of scenes.
+// So only the claim about all words has to be carried through each step.
 pub proof fn kept_scenes_say_the_same(rows: [Row], lines: [Line], is_numbered: Bool, kept: Kept) {
   require words_in_rows(rows) == words_in_lines(lines, is_numbered)
   claim spoken_in_rows(kept_rows(rows, kept)) == spoken_in_lines(kept_lines(lines, kept))
