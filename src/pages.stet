@@ -1,4 +1,6 @@
 // Divides rows into pages, and continues the speeches that run over.
+part proofs/pages
+
 import ./layout { Row }
 import ./names { contd, contd_after, missing_contd }
 import ./wrapping { words, words_in_column }
@@ -46,31 +48,12 @@ pub spec fn rows_end_on_label(page: Page) -> Bool {
 
 pub spec fn ends_well(page: Page) -> Bool { page.footer is not none or not rows_end_on_label(page) }
 
-// Whether `rows` would fill `room` lines before anything but labels came. One line is kept for a
-// footer.
-spec fn only_labels_fit(rows: [Row], room: Int) -> Bool {
-  every i in 0..rows.size {
-    if lines_taken(rows[..i + 1]) < room { is_heading_or_name(rows[i]) }
-  }
-}
-
-// Whether a page that ends after `end` rows does so with neither a break nor the script's end
-// there.
-spec fn ends_by_itself(rows: [Row], end: Int) -> Bool {
-  0 < end < rows.size and not rows[end].starts_page
-}
-
-// Whether ending a page after `end` rows would part a direction from the rest of its speech,
-// unasked.
-spec fn parts_direction(rows: [Row], end: Int) -> Bool {
-  ends_by_itself(rows, end)
-    and rows[end - 1].kind == :direction
-    and rows[end].kind is :dialogue | :direction
-}
-
-spec fn is_lead_in(row: Row) -> Bool { is_heading_or_name(row) or row.kind == :direction }
-
 spec fn rows_on(pages: [Page]) -> [Row] { pages.flat_map(page => page.rows) }
+
+// What's left of `rows` once `pages` have taken theirs.
+spec fn rows_after(pages: [Page], rows: [Row]) -> [Row] {
+  rows[min(rows_on(pages).size, rows.size)..]
+}
 
 pub spec fn has_no_break_inside(rows: [Row]) -> Bool {
   every i in 1..rows.size { not rows[i].starts_page }
@@ -83,117 +66,29 @@ pub spec fn page_tops(pages: [Page]) -> [Int] {
   page_tops(before) + [layout.words_in_rows(rows_on(before)).size]
 }
 
-pub proof fn breaks_are_page_tops(pages: [Page]) {
-  require every page in pages { has_no_break_inside(page.rows) }
-  claim every place in layout.breaks_in_rows(pages.flat_map(page => page.rows)) {
-    page_tops(pages).has(place)
-  }
-
-  decreases pages.size
-
-  if pages.last() is some(last) {
-    before = pages[..pages.size - 1]
-    breaks_are_page_tops(before)
-    layout.only_the_first_breaks(rows_on(before), last.rows)
-  }
-}
-
-// Whether `rows` are the name of `speaker`, as it's repeated above the rest of a speech.
-pub spec fn repeats(rows: [Text], speaker: Str?, height: Int) -> Bool {
-  opaque
-  name = speaker else return rows.is_empty()
-  in_full = words_in_column(name.bytes + contd_after(name), 38)
-  if not name.has('\n') and any row in rows { row.has('\n') } { return false }
-  rows.flat_map(row => words(row)) == in_full
-    or (in_full.size > height / 2 and rows.size == 1 and is_cut_short(rows[0], name))
-}
-
-spec fn is_cut_short(row: [u8], name: [u8]) -> Bool {
-  any kept in 1..=name.size { row == name[..kept] + "..." + contd_after(name[..kept]) }
-}
-
 pub fn paginate(rows: [Row], height: Height) -> List<Page> {
   proved require layout.are_speeches_apart(rows)
 
-  // Every row is on one page, in order.
+  // Every row is on one page, in order, and the pages are numbered from 1.
   claim result.flat_map(page => page.rows) == rows
-
   claim every i, page in result { page.number == i + 1 }
 
-  // No page is empty or too long.
+  // No page is empty or too long, has rows from both sides of a break, or ends on a label.
   claim every page in result { page.rows.size > 0 and lines_on(page) <= height }
+  claim every page in result { has_no_break_inside(page.rows) and ends_well(page) }
 
-  // No page has rows from both sides of a break.
-  claim every page in result { has_no_break_inside(page.rows) }
-
-  // No page ends on a heading or a name.
-  claim every page in result { ends_well(page) }
-
-  // A footer only comes right after one at the script's end, at a break, or on a page where nothing
-  // else fits.
-  claim every i in 0..result.size - 1 {
-    if rows_end_on_label(result[i]) and not result[i + 1].rows[0].starts_page {
-      (every row in result[i].rows { is_heading_or_name(row) })
-        and only_labels_fit(
-          rows[rows_on(result[..i]).size..],
-          height - result[i].repeated_name.size,
-        )
-    }
-  }
-
-  // A direction is only parted from its speech by a break, or on a page of headings, names and
-  // directions.
-  claim every i, page in result {
-    if parts_direction(rows, rows_on(result[..i]).size + page.rows.size) {
-      every row in page.rows { is_lead_in(row) }
-    }
-  }
-
-  // The other two footers only follow a label, and the last page never says that there's more.
-  claim every i, page in result {
-    if i + 1 == result.size {
-      page.footer == if rows_end_on_label(page) { some(Footer.end_of_script) } else { none }
-    } else if page.footer != :more {
-      page.footer == if rows_end_on_label(page) { some(Footer.continued) } else { none }
-    }
-  }
-
-  // A page says (MORE) exactly when the next one starts inside someone's speech.
-  claim every i in 1..result.size {
-    (result[i - 1].footer == :more) == (result[i].rows[0].speaker is not none)
-  }
+  // Each page stops where it may, and has the right footer.
+  claim every i, page in result { closes_properly(page, rows_after(result[..i], rows), height) }
 
   // A page that starts inside someone's speech repeats that name, and no other page repeats one.
   claim every page in result { repeats(page.repeated_name, page.rows[0].speaker, height) }
 
   var pages = List<Page>(), start = 0, name = repeated_name(rows.first()?.speaker, height)
   while start < rows.size {
+    invariant 0 <= start <= rows.size and rows_on(pages) == rows[..start]
+    invariant every i, page in pages { closes_properly(page, rows_after(pages[..i], rows), height) }
     invariant if start < rows.size {
       name.size <= height / 2 and repeats(name, rows[start].speaker, height)
-    }
-
-    invariant if start < rows.size and pages.last() is some(last) {
-      (last.footer == :more) == (rows[start].speaker is not none)
-        and if rows_end_on_label(last) and not rows[start].starts_page {
-          every row in last.rows { is_heading_or_name(row) }
-        }
-    }
-
-    invariant 0 <= start <= rows.size and rows_on(pages) == rows[..start]
-    invariant every i, page in pages {
-      if i + 1 == pages.size and start == rows.size {
-        page.footer == if rows_end_on_label(page) { some(Footer.end_of_script) } else { none }
-      } else if page.footer != :more {
-        page.footer == if rows_end_on_label(page) { some(Footer.continued) } else { none }
-      }
-    }
-
-    invariant every i, page in pages {
-      rows_on(pages[..i]).size <= rows.size
-        and if rows_end_on_label(page)
-            and ends_by_itself(rows, rows_on(pages[..i]).size + page.rows.size) {
-              only_labels_fit(rows[rows_on(pages[..i]).size..], height - page.repeated_name.size)
-            }
     }
 
     page = first_page(rows[start..], name, height, number: pages.size + 1)
@@ -223,21 +118,67 @@ fn is_one_speech(rows: [Row]) -> Bool {
   true
 }
 
+// Whether `page` may end as it does, if `rest` is the script from the top of that page on.
+spec fn closes_properly(page: Page, rest: [Row], height: Int) -> Bool {
+  page.footer == footer_for(page, next: rest.get(page.rows.size))
+    and avoids_parting_label(page, rest, height)
+    and avoids_parting_direction(page, rest)
+}
+
+// A page says (MORE) exactly when the `next` row is inside someone's speech. Any other footer only
+// follows a label, and says whether the script goes on.
+spec fn footer_for(page: Page, next: Row?) -> Footer? {
+  match next {
+    some(row) if row.speaker is not none => :more
+    _ if not rows_end_on_label(page) => none
+    some(_) => :continued
+    none => :end_of_script
+  }
+}
+
+// A page's rows only end on a label at the script's end, at a break, or if nothing else fits.
+spec fn avoids_parting_label(page: Page, rest: [Row], height: Int) -> Bool {
+  if not ends_by_itself(rest, page.rows.size) or not rows_end_on_label(page) { return true }
+  only_labels_fit(rest, height - page.repeated_name.size)
+    and every row in page.rows { is_heading_or_name(row) }
+}
+
+// A direction is only parted from its speech by a break, or on a page of labels and directions.
+spec fn avoids_parting_direction(page: Page, rest: [Row]) -> Bool {
+  not parts_direction(rest, page.rows.size) or every row in page.rows { is_lead_in(row) }
+}
+
+// Whether `rows` would fill `room` lines before anything but labels came. One line is kept for a
+// footer.
+spec fn only_labels_fit(rows: [Row], room: Int) -> Bool {
+  every i in 0..rows.size {
+    if lines_taken(rows[..i + 1]) < room { is_heading_or_name(rows[i]) }
+  }
+}
+
+// Whether a page that ends after `end` rows does so with neither a break nor the script's end
+// there.
+spec fn ends_by_itself(rows: [Row], end: Int) -> Bool {
+  0 < end < rows.size and not rows[end].starts_page
+}
+
+// Whether ending a page after `end` rows would part a direction from the rest of its speech,
+// unasked.
+spec fn parts_direction(rows: [Row], end: Int) -> Bool {
+  ends_by_itself(rows, end)
+    and rows[end - 1].kind == :direction
+    and rows[end].kind is :dialogue | :direction
+}
+
+spec fn is_lead_in(row: Row) -> Bool { is_heading_or_name(row) or row.kind == :direction }
+
 fn first_page(rows: [Row], name: [Text], height: Height, number: Int) -> Page {
   from rows
   require rows.size > 0, name.size <= height / 2
   claim 0 < result.rows.size <= rows.size and result.rows == rows[..result.rows.size]
-  claim lines_on(result) <= height and result.footer == footer_at(rows, result.rows.size)
-  claim result.repeated_name == name and result.number == number
-  claim has_no_break_inside(result.rows)
-  claim if ends_by_itself(rows, result.rows.size) and rows_end_on_label(result) {
-    (every row in result.rows { is_heading_or_name(row) })
-      and only_labels_fit(rows, height - result.repeated_name.size)
-  }
-
-  claim if parts_direction(rows, result.rows.size) {
-    every row in result.rows { is_lead_in(row) }
-  }
+  claim result.repeated_name == name and result.number == number and lines_on(result) <= height
+  claim has_no_break_inside(result.rows) and ends_well(result)
+  claim closes_properly(result, rows, height)
 
   end = best_end(rows, room: height - name.size)
   Page { number, repeated_name: name, rows: rows[..end], footer: footer_at(rows, end) }
@@ -312,6 +253,20 @@ fn footer_size(rows: [Row], end: Int) -> Int {
   require 0 < end <= rows.size
 
   if footer_at(rows, end) is none { 0 } else { 1 }
+}
+
+// Whether `rows` are the name of `speaker`, as it's repeated above the rest of a speech.
+pub spec fn repeats(rows: [Text], speaker: Str?, height: Int) -> Bool {
+  opaque
+  name = speaker else return rows.is_empty()
+  in_full = words_in_column(name.bytes + contd_after(name), 38)
+  if not name.has('\n') and any row in rows { row.has('\n') } { return false }
+  rows.flat_map(row => words(row)) == in_full
+    or (in_full.size > height / 2 and rows.size == 1 and is_cut_short(rows[0], name))
+}
+
+spec fn is_cut_short(row: [u8], name: [u8]) -> Bool {
+  any kept in 1..=name.size { row == name[..kept] + "..." + contd_after(name[..kept]) }
 }
 
 // Returns the rows that go above the rest of a speech.
