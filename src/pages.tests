@@ -1,13 +1,19 @@
 import ./drafts { Draft, Paragraph }
 import ./script
 
-// Shows each page as its lines with a bar between them, leaving out the blank ones.
+// Shows a page as its lines with a bar between them, leaving out the blank ones.
+pub fn on_one_line(page: Page) -> Text {
+  var lines = page.repeated_name + page.rows.map(row => "{row.text}")
+  if page.footer is some(footer) { lines.push(footer.text) }
+  lines.join("|")
+}
+
+pub fn pages_of(text: Str, height: Height) -> List<Page> {
+  paginate(layout.lay_out(script.parse(text)), height)
+}
+
 fn paged(text: Str, height: Height = 6) -> List<Text> {
-  paginate(layout.lay_out(script.parse(text)), height).map(page => {
-    var lines = page.repeated_name + page.rows.map(row => "{row.text}")
-    if page.footer is some(footer) { lines.push(footer.text) }
-    lines.join("|")
-  })
+  pages_of(text, height).map(page => on_one_line(page))
 }
 
 expect paged("").is_empty()
@@ -77,8 +83,8 @@ test "a page that ends one speech and begins another is followed by the second n
 }
 
 test "a scene's span runs from the first page that holds any of it to the last" {
-  rows = layout.lay_out(script.parse("a\n.A\n{"b\n".repeat(10)}.B\nc\n.C\nd"))
-  spans = scene_spans(paginate(rows, 6))
+  text = "a\n.A\n{"b\n".repeat(10)}.B\nc\n.C\nd"
+  spans = scene_spans(pages_of(text, 6))
   expect spans.map((scene, span) => (scene, span.first, span.last))
     == [(0, 1, 1), (1, 1, 3), (2, 3, 3), (3, 4, 4)]
 }

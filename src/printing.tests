@@ -2,7 +2,7 @@
 import unicode
 import ./decoding
 import ./drafts { Draft, Paragraph }
-import ./printouts { PageHeight, indent_of, list_entries, read_places }
+import ./printouts { PageHeight, indent_of, list_entries, read_places, read_sheets }
 
 // Makes sides as a person would, with scissors, from the whole script as it's printed.
 fn cut_out_pages(printed: Str, kept: [Int]) -> Text {
@@ -81,7 +81,7 @@ test "any jumble stays within the page" (scraps: List<Scrap>, tail: Text, height
   expect everything.lines().all(line => unicode.display_width(line) <= 60)
 
   printed = screenplay(text, height, :pages, is_numbered)
-  for page in printed.split('\u{c}') { expect page.lines().size <= 3 + height }
+  for lines in read_sheets(printed) { expect lines.size <= height }
 }
 
 type ShortWordSize = Int where 1 <= it <= 10

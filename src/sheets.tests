@@ -1,7 +1,7 @@
 // Checks the pages by reading them as they're printed.
 import ./drafts { Column, Draft, Paragraph, Word }
 import ./printing { screenplay }
-import ./printouts { PageHeight, indent_of, opens_scene }
+import ./printouts { PageHeight, indent_of, opens_scene, read_sheets }
 
 fn column_of(line: Str) -> Column {
   match indent_of(line) {
@@ -53,11 +53,7 @@ fn without_numbers(printed: Str, draft: Draft) -> Text {
 
 fn check_pages(printed: Str, draft: Draft, height: PageHeight) {
   var seen = List<Word>(), said_more = false
-  for index, page in printed.split('\u{c}').list() {
-    page_lines = page.lines()
-    expect page_lines[..3].map(line => "{line.trim()}") == ["", "{index + 1}.", ""]
-
-    lines = page_lines[3..]
+  for lines in read_sheets(printed) {
     expect 1 <= lines.size <= height and lines.all(line => line.size <= 60)
 
     last = lines[lines.size - 1]
@@ -101,8 +97,7 @@ test "numbered pages keep every rule" (paragraphs: List<Paragraph>, height: Page
 // Returns what's below each page's number.
 fn page_bodies(text: Str, height: PageHeight) -> List<Text> {
   printed = screenplay(text, height, :pages)
-  if printed.is_empty() { return [] }
-  printed.split('\u{c}').map(page => page.lines()[3..].join("\n"))
+  read_sheets(printed).map(lines => lines.join("\n"))
 }
 
 test "what's on each side of a break is paged as if it were a script of its own" (

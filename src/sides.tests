@@ -1,13 +1,7 @@
-import ./script
-
-// Shows each page as its number and its lines with a bar between them, leaving out the blank ones.
+// Shows what's left of each page, after its number, if just the scenes in `kept` stay.
 fn left(text: Str, kept: [Int], height: pages.Height = 6) -> List<Text> {
-  whole = pages.paginate(layout.lay_out(script.parse(text)), height)
-  keep_scenes(whole, :sides(Set.of(kept))).map(page => {
-    var lines = page.repeated_name + page.rows.map(row => "{row.text}")
-    if page.footer is some(footer) { lines.push(footer.text) }
-    "{page.number}: {lines.join("|")}"
-  })
+  parts = keep_scenes(pages.pages_of(text, height), :sides(Set.of(kept)))
+  parts.map(page => "{page.number}: {pages.on_one_line(page)}")
 }
 
 test "a page keeps its number, and one with nothing left is dropped" {
