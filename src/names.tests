@@ -1,6 +1,5 @@
 // Who's who, as the list of speakers and --sides see it.
-import ./scenes { break_down, spoken_in }
-import ./script
+import ./scenes { scenes_with, speakers_by_scene }
 
 expect bare_name("ANN (V.O.) (CONT'D)") == "ANN"
 expect bare_name("(VOICE)") == "(VOICE)"
@@ -12,8 +11,8 @@ test "a name that's in parentheses itself is kept once" {
 }
 
 test "extensions, case and spacing don't make another speaker" {
-  lines = script.parse(".A\n@Dr McCoy (V.O.)\n1\n\nDR  MCCOY\n2\n\nDR MCCOY (cont'd)\n3")
-  expect break_down(lines).scenes[0].speakers == ["Dr McCoy"]
+  text = ".A\n@Dr McCoy (V.O.)\n1\n\nDR  MCCOY\n2\n\nDR MCCOY (cont'd)\n3"
+  expect speakers_by_scene(text)[1] == ["Dr McCoy"]
 }
 
 test "names that are nearly the same are different speakers" {
@@ -25,14 +24,14 @@ test "names that are nearly the same are different speakers" {
     ("GUARD (1)", "GUARD (01)"),
     ("COP (TALL) ONE", "COP (TALL) TWO"),
   )
-  lines = script.parse(".A\n{one}\n1\n\n{other}\n2")
-  expect break_down(lines).scenes[0].speakers == [one, other]
+  text = ".A\n{one}\n1\n\n{other}\n2"
+  expect speakers_by_scene(text)[1] == [one, other]
 }
 
 test "a name that's pasted or typed in another editor is the same speaker" {
   (one, other) = each(("O'BRIEN", "O’BRIEN"), ("ANN", "ANN\u{200b}"))
-  lines = script.parse(".A\n{one}\n1\n\n{other}\n2")
-  expect break_down(lines).scenes[0].speakers == [one]
+  text = ".A\n{one}\n1\n\n{other}\n2"
+  expect speakers_by_scene(text)[1] == [one]
 }
 
 table Person | name: Str {
@@ -72,7 +71,7 @@ test "each person is listed once, however their name is retyped" (
     people.push_unique(person)
   }
 
-  expect break_down(script.parse(text)).scenes[0].speakers.size == people.size
+  expect speakers_by_scene(text)[1].size == people.size
 }
 
 // What may follow a name, and what the list keeps of it.
@@ -110,7 +109,7 @@ test "speakers are one person just when their names and numbers are the same" (
     expected.push_unique(person.name + extensions.map(each => each.kept).join(""))
   }
 
-  expect break_down(script.parse(text)).scenes[0].speakers.join("|") == expected.join("|")
+  expect speakers_by_scene(text)[1].join("|") == expected.join("|")
 }
 
 test "a name from the list finds just the scenes that list it, however it's retyped" (
@@ -123,22 +122,20 @@ test "a name from the list finds just the scenes that list it, however it's rety
     text += "@" + person.name + extensions.map(each => each.typed).join("") + "\n"
   }
 
-  lines = script.parse(text)
-  breakdown = break_down(lines)
-  casts = [breakdown.opening] + breakdown.scenes.map(scene => scene.speakers)
+  casts = speakers_by_scene(text)
   for name in casts.flat_map(names => names) {
-    found = spoken_in(lines, [retyped(name, retyping)])
+    found = scenes_with(text, [retyped(name, retyping)])
     for number, names in casts { expect found.has(number) == names.has(name) }
   }
 }
 
 // Checks that both the list and the sides take two cues for one person, or else for two.
 fn check_cues(one: Str, other: Str, is_one_person: Bool) {
-  lines = script.parse(".A\n{one}\n1\n.B\n{other}\n2\n.C\n{one}\n3\n\n{other}\n4")
-  expect break_down(lines).scenes[2].speakers.join("|")
+  text = ".A\n{one}\n1\n.B\n{other}\n2\n.C\n{one}\n3\n\n{other}\n4"
+  expect speakers_by_scene(text)[3].join("|")
     == if is_one_person { "{one}" } else { "{one}|{other}" }
-  expect spoken_in(lines, [one]).has(2) == is_one_person
-  expect spoken_in(lines, [other]).has(1) == is_one_person
+  expect scenes_with(text, [one]).has(2) == is_one_person
+  expect scenes_with(text, [other]).has(1) == is_one_person
 }
 
 table NamePart | text: Str | takes_any_spacing: Bool {
@@ -193,7 +190,7 @@ test "two quotes or hyphens make one person just when they're of one group" {
 }
 
 test "an apostrophe that's part of a letter is like any other" {
-  expect spoken_in(script.parse("@\u{149} Man"), [each("'N MAN", "\u{2bc}N MAN")]).has(0)
+  expect scenes_with("@\u{149} Man", [each("'N MAN", "\u{2bc}N MAN")]).has(0)
 }
 
 test "the limits that README.md gives on who's who, and the ways round them" {
@@ -208,5 +205,5 @@ test "the limits that README.md gives on who's who, and the ways round them" {
     ("SMASH CUT:\nRain.", "SMASH CUT:"),
     (">SMASH CUT:\nRain.", ""),
   )
-  expect break_down(script.parse(typed)).opening.join("|") == listed
+  expect speakers_by_scene(typed)[0].join("|") == listed
 }
