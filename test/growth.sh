@@ -13,8 +13,12 @@ format_quickly() {
   (ulimit -t 3; exec "$PROGRAM" "$@" in > out) || { echo "too slow, or failed: $what"; exit 1; }
 }
 
+# Checks an output that's too long to keep here against what cksum gave for it: a CRC and a size in
+# bytes. If you mean to change that output, run the lines that make it by hand and read it. Then
+# paste in the new checksum, which this prints, and bring the comment above it up to date.
 expect_checksum() {
-  [ "$(cksum < out)" = "$1" ] || { echo "the output has changed: $what"; exit 1; }
+  actual=$(cksum < out)
+  [ "$actual" = "$1" ] || { echo "the output has changed: $what now gives '$actual'"; exit 1; }
 }
 
 man='\360\237\221\250'
@@ -22,10 +26,13 @@ joiner='\342\200\215'
 
 { repeat A 400000; echo; repeat a 400000; echo; } > in
 format_quickly 'a long name over a long speech' --lines 6
+# The whole name, on 2,105 pages that say (CONTINUED) and the top of one more. Then the speech, as
+# far as page 4,963, with (MORE) and the name cut short. Then the list, with the whole name.
 expect_checksum '2813261235 2331446'
 
 { repeat "$man$joiner" 99999; repeat "$man" 1; echo; } > in
 format_quickly 'joined emoji'
+# 3,334 rows of action, with 30 emoji on each but the last. Then a list in which nobody speaks.
 expect_checksum '3152724873 707313'
 
 # Long runs of whatever may be read again for each row or page: letters, words, spaces, extensions,
