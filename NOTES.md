@@ -16,13 +16,11 @@
 
 ## Other rules
 ### Reading
-- Text is printed as it's typed: nothing is put in capitals, and each typed line starts a new row. Several blank lines count as one.
-- A speech also ends at a mark other than `~` and `^`. Inside it, other capitals are dialogue.
 - A speaker needs no blank line after a heading or a transition. Capitals directly below action are action.
 - A name in an alphabet without capitals needs `@`, even if it has a Latin capital too. `º`, `ª` and `ß` don't count as small letters, in a name or in a heading such as `.1º ANDAR`.
 - Invisible characters around words or in a break, and the kind or number of spaces between words, don't change what a line is.
 - Where the dot in `.45 CUT TO:` isn't a mark, the line is a transition, even in a speech (rule 7).
-- Tabs and form feeds become spaces. Other control characters, apart from line endings, become U+FFFD.
+- Any editor's line endings will do, and byte order marks are dropped. Tabs and form feeds become spaces, and other control characters become U+FFFD.
 - A screenplay with no text, or with nothing but breaks, prints nothing.
 
 ### Rows and pages
@@ -34,7 +32,7 @@
 - Forced dialogue that doesn't follow a speech is printed with no name, and so gets no `(MORE)`.
 
 ### The list of speakers
-- Neither case nor the kind or number of spaces between a name's words makes another person.
+- The kind or number of spaces between a name's words doesn't make another person.
 - A name keeps all of its numbers, in order, and they're compared as they're written, so `(1)`, `(01)` and `(#1)` are three people. Invisible characters in a number are left out.
 - What comes before the first heading has no number. It has an entry only if someone speaks there, or there's no heading at all.
 - The list has no page number of its own, and isn't divided into pages. A long name's later rows are indented.
