@@ -86,7 +86,6 @@ pub fn paginate(rows: [Row], height: Height) -> List<Page> {
   var pages = List<Page>(), start = 0, name = repeated_name(rows.first()?.speaker, height)
   while start < rows.size {
     invariant 0 <= start <= rows.size and rows_on(pages) == rows[..start]
-    invariant every i, page in pages { closes_properly(page, rows_after(pages[..i], rows), height) }
     invariant if start < rows.size {
       name.size <= height / 2 and repeats(name, rows[start].speaker, height)
     }

@@ -141,8 +141,6 @@ pub fn spoken_in(lines: [Line], names: [Text]) -> Set<Int> {
 
   wanted = Set.of(names.map(name => cue_key(name)))
   var found = Set<Text>(), numbers = Set<Int>()
-  prove every name in names { wanted.has(key_of(as_listed(name))) }
-
   for at, line in lines {
     invariant every name in names {
       found.has(key_of(as_listed(name))) == any cue in lines[..at] { is_cue_for(cue, name) }

@@ -40,6 +40,8 @@ spec fn reads_true(row: Row) -> Bool {
     and is_single_line(row.text, row.speaker)
 }
 
+// Whether that holds of all of a page, so that reading its dialogue column finds just what's
+// spoken.
 pub spec fn is_legible(page: Page) -> Bool {
   (every row in page.rows { reads_true(row) })
     and every name in page.repeated_name { not name.has('\n') }
